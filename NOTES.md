@@ -1,0 +1,14 @@
+# Notes
+
+## Open questions about the spec
+- **Is a key without a result a mistake?** The spec says "one result per key", so it is: a summarizer that leaves a key out, or prints it twice, fails the run. A filter, such as "only totals over 100", has to come after this program. Inside a summarizer it would drop subtotals of a split key without a trace.
+- **How common is "overwhelmingly common"?** The spec gives no number. README.md has the rule that was chosen.
+
+## Rules that must always hold
+1. Each of my records goes to exactly one summarizer, unchanged.
+2. Without a combining command, all of a key's records reach the same child, in their original order.
+3. A key is split only if I gave a combining command, and only once it swamps a child.
+4. I never get a subtotal as if it were a total: a split key's result comes from the combiner, which was given all of its subtotals.
+5. I get exactly one result for each key. If anything went wrong, I get an error and no results.
+6. However much my commands print, and whenever they print it, the run doesn't jam.
+7. When the run is over, however it ended, none of my commands is still running.
