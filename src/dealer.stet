@@ -1,0 +1,50 @@
+// Deals records into one batch for each child, where they wait to be written to it.
+import ./router { ChildCount, Router }
+
+pub type Dealer { pub readonly router: Router, pub readonly batches: List<List<u8>> }
+  claim @batches.size == @router.loads.size
+
+pub fn Dealer.new(children: ChildCount) -> Dealer {
+  claim result.batches.size == children and result.batches.all(batch => batch.is_empty())
+
+  Dealer { router: Router.new(children), batches: List.filled(children, List<u8>()) }
+}
+
+// Returns the child that the record was dealt to.
+pub fn Dealer.deal(edit self, key: [u8], record: [u8]) -> ignorable Size {
+  // The record goes to exactly one child, unchanged, and behind those that came before it.
+  claim result < @batches.size and @batches.size == (old @batches).size
+  claim @batches[result] == (old @batches)[result] + record + ['\n']
+  claim every other in 0..@batches.size {
+    other == result or @batches[other] == (old @batches)[other]
+  }
+
+  // That child is the key's home, which never changes.
+  claim @router.routes.get(key) is some(route) and result == route.home
+  claim every known, route in old @router.routes { @router.routes.get(known)?.home == route.home }
+
+  child = @router.route(key)
+  @batches[child].extend(record)
+  @batches[child].push('\n')
+  child
+}
+
+// Hands over all that's waiting for a child, so that it can't be sent twice.
+pub fn Dealer.take_batch(edit self, child: Size) -> List<u8> {
+  require child < @batches.size
+  claim result == (old @batches)[child] and @batches[child].is_empty()
+  claim @batches.size == (old @batches).size and identical(@router, old @router)
+  claim every other in 0..@batches.size {
+    other == child or @batches[other] == (old @batches)[other]
+  }
+
+  replace(edit @batches[child], [])
+}
+
+test "a child's batch has its keys' records, in order, and is handed over once" {
+  var dealer = Dealer.new(2)
+  for record in ["a1", "b2", "a3", "c4"] { dealer.deal(record[..1], record) }
+  expect dealer.take_batch(0) == "a1\na3\nc4\n".bytes
+  expect dealer.take_batch(1) == "b2\n".bytes
+  expect dealer.take_batch(0).is_empty()
+}
