@@ -6,6 +6,9 @@ pub type ChildCount = Int where 1 <= it <= 1024
 // Where one key's records go. Children are numbered from 0.
 pub type Route { pub readonly home: Size, pub readonly records: Size = 0 }
 
+// Whether this child has got any of the key's records.
+pub fn Route.reaches(self, child: Size) -> Bool { child == @home }
+
 pub type Router {
   // In the order in which the keys first appeared. A key's position here is its number.
   pub readonly routes: Map<List<u8>, Route>,
