@@ -1,0 +1,104 @@
+// Runs one of the user's command lines, feeding it and draining it at the same time.
+import exec
+import net
+import tasks
+
+// How long a command has to clean up, between SIGTERM and SIGKILL.
+pub const grace = 2s
+
+// How long the other processes of a command may outlast its shell.
+const straggling_time = 1s
+
+pub type Trouble =
+  | not_started(Text)
+  | exited(Int)
+  | killed(Int)
+  | needs_terminal
+  | left_processes
+  | unread_input
+  | interrupted
+
+// Runs the command to its end, and succeeds only if it read all of its input and exited with 0.
+// `next_input` waits for more input, and returns none at the end of it, or if it's canceled.
+pub fn run<E>(
+  line: Str,
+  variables: [exec.Variable],
+  next_input: concurrent fn() -> List<u8>?,
+  handle_output: fn([u8]) fails E,
+) {
+  // The child gets a copy of the read end. Ours shows afterward whether it left any input in the
+  // pipe, which a successful write doesn't.
+  (read_end, write_end) = match Exec.pipe() {
+    :ok(read_end, write_end) => (read_end, write_end)
+    :failed(cause) => fail Trouble.not_started("{cause}")
+  }
+
+  child = start(line, variables, read_end)
+  output = Exec.stream(child, :output) else panic("the output is a pipe")
+  _ = tasks.all(
+    () => drain(output, handle_output),
+    () => {
+      (trouble, wrote_everything) =
+        tasks.race(() => wait_for_end(child), () => feed(write_end, next_input))
+      if trouble is some(cause) { fail cause }
+      if not (wrote_everything and is_used_up(read_end)) { fail Trouble.unread_input }
+    },
+  ) catch failure {
+    // We haven't closed an unfinished input, so the child can't take a part of it for the whole.
+    _ = exec.stop(child, :term, grace)
+    fail failure
+  }
+}
+
+fn start(line: Str, variables: [exec.Variable], input: net.Conn) -> exec.Child {
+  options = exec.Start {
+    input: :conn(input.id()),
+    output: :pipe,
+    error: :inherit,
+    env: variables,
+    // A tree takes in all that the command starts, and ends even if this program is killed.
+    group: :tree(straggling_time),
+  }
+
+  match exec.start(exec.any_program("sh", ["-c", line]), options) {
+    :started(child) => child
+    :not_runnable => fail Trouble.not_started("sh isn't a program")
+    :failed(cause) => fail Trouble.not_started("{cause}")
+  }
+}
+
+// Returns once it's canceled, and says whether it had written all of the input by then.
+fn feed(pipe: net.Conn, next_input: concurrent fn() -> List<u8>?) -> Bool {
+  while next_input() is some(bytes) {
+    // The read end is open, so only a cancel can stop a write.
+    if Net.write(pipe, bytes) is not :sent { return false }
+  }
+
+  if tasks.is_canceled() { return false }
+  Net.close(pipe)
+  _ = tasks.sleep(forever)
+  true
+}
+
+fn drain<E>(pipe: net.ConnId, handle_output: fn([u8]) fails E) {
+  while (pipe.next() catch _ { fail Trouble.interrupted }) is some(chunk) { handle_output(chunk) }
+}
+
+fn is_used_up(pipe: net.Conn) -> Bool {
+  var unread = List<u8>()
+  Net.read_some(pipe, edit unread, 1) is :closed
+}
+
+// Returns none if the command ended well.
+fn wait_for_end(child: exec.Child) -> Trouble? {
+  // This keeps the child around for the question below. It also makes `wait` report a stop only
+  // if that was for using the terminal.
+  Exec.defer_reaping(child, true)
+  match Exec.wait(child) {
+    :exited(0) => if Exec.killed_leftovers(child) { :left_processes } else { none }
+    :exited(code) => :exited(code)
+    :killed(signal) => :killed(signal)
+    :stopped(_) => :needs_terminal
+    :closed | :timed_out | :canceled | :malformed => :interrupted
+  }
+}
