@@ -1,0 +1,146 @@
+// One run. A task reads the input and deals it, while each child's task feeds and drains that
+// child. They meet in the State, and nothing else is shared.
+import exec
+import io
+import tasks
+import ./dealer { Dealer }
+import ./ledger { Ledger, Mistake, Role }
+import ./records { Layout, Splitter }
+import ./router { ChildCount, Router }
+import ./shell
+
+// Reading stops while a child has this much waiting for it, so the input is never held whole.
+const max_batch_bytes = 256 << 10
+
+const batch_filled = tasks.Notify.new()
+const batch_taken = tasks.Notify.new()
+
+pub data Plan {
+  children: ChildCount,
+  summarizer: Text,
+  record_layout: Layout,
+  result_layout: Layout,
+}
+
+pub data CommandFailed { role: Role, trouble: shell.Trouble }
+pub data Interrupted {}
+
+pub data Outcome { router: Router, ledger: Ledger }
+
+shared port Job = State {
+  deal_chunk,
+  end_input,
+  has_room,
+  has_batch,
+  has_news,
+  take_batch,
+  file_output,
+  end_output,
+  finish,
+}
+
+type State {
+  plan: Plan,
+  dealer: Dealer,
+  ledger: Ledger,
+  input: Splitter,
+  has_input_ended: Bool = false,
+  outputs: List<Splitter>,
+}
+
+fn State.new(plan: Plan) -> State {
+  State {
+    plan,
+    dealer: Dealer.new(plan.children),
+    ledger: Ledger.new(),
+    input: Splitter.new(),
+    outputs: List.filled(plan.children, Splitter.new()),
+  }
+}
+
+fn State.deal_chunk(edit self, chunk: [u8]) {
+  @input.add(chunk, record => { @dealer.deal(@plan.record_layout.key_of(record), record) })
+  batch_filled.wake_all()
+}
+
+fn State.end_input(edit self) {
+  if @input.finish() is some(record) { @dealer.deal(@plan.record_layout.key_of(record), record) }
+  @has_input_ended = true
+  batch_filled.wake_all()
+}
+
+fn State.has_room(self) -> Bool { @dealer.batches.all(batch => batch.size < max_batch_bytes) }
+
+fn State.has_batch(self, child: Size) -> Bool { not @dealer.batches[child].is_empty() }
+
+fn State.has_news(self, child: Size) -> Bool { @has_batch(child) or @has_input_ended }
+
+fn State.take_batch(edit self, child: Size) -> List<u8> {
+  batch_taken.wake_all()
+  @dealer.take_batch(child)
+}
+
+fn State.file_output(edit self, child: Size, chunk: [u8]) fails Mistake {
+  @outputs[child].add(chunk, line => {
+    @ledger.add_summary(@dealer.router, child, @plan.result_layout.key_of(line), line)
+  })
+}
+
+fn State.end_output(edit self, child: Size) fails Mistake {
+  if @outputs[child].finish() is some(line) {
+    @ledger.add_summary(@dealer.router, child, @plan.result_layout.key_of(line), line)
+  }
+}
+
+fn State.finish(edit self) -> Outcome {
+  ended = replace(edit self, State.new(@plan))
+  Outcome { router: ended.dealer.router, ledger: ended.ledger }
+}
+
+// The first failure stops everything else.
+pub fn run(plan: Plan, edit input: io.Reader) -> Outcome {
+  with Job = State.new(plan) {
+    _ = tasks.all(
+      () => deal_input(edit input),
+      () => tasks.each_index(plan.children, child => summarize(plan.summarizer, Size(child))),
+    )
+
+    if tasks.is_canceled() { fail Interrupted {} }
+    Job.finish()
+  }
+}
+
+fn deal_input(edit input: io.Reader) {
+  while input.next() is some(chunk) {
+    Job.deal_chunk(chunk)
+
+    // Reading a file never waits, so the other tasks have to be given their turn.
+    if not (tasks.yield_now() and batch_taken.wait_until(forever, () => Job.has_room())) {
+      fail Interrupted {}
+    }
+  }
+
+  Job.end_input()
+}
+
+// Returns false if the child's input has ended, or the task was canceled.
+fn wait_for_batch(child: Size) -> Bool {
+  batch_filled.wait_until(forever, () => Job.has_news(child)) and Job.has_batch(child)
+}
+
+fn summarize(command: Str, child: Size) {
+  // Many commands print a line or fail when they get no input, so a child starts at its first
+  // record.
+  if not wait_for_batch(child) { return }
+
+  shell.run(
+    command,
+    [exec.Variable { name: "SAMEKEY_CHILD", value: "{child + 1}" }],
+    () => if wait_for_batch(child) { Job.take_batch(child) } else { none },
+    chunk => Job.file_output(child, chunk),
+  ) catch shell.Trouble(trouble) {
+    fail CommandFailed { role: :summarizer(child), trouble }
+  }
+
+  Job.end_output(child)
+}

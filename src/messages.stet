@@ -1,0 +1,42 @@
+// Words the reasons why a run failed. People count children from 1.
+import codec
+import ./job { CommandFailed }
+import ./ledger { Mistake, Role }
+
+// A key may be any bytes, and may even be a whole line if the delimiter is wrong.
+pub fn quoted_key(key: [u8]) -> Text {
+  text = key.utf8() else return "\"{codec.escape_bytes(key)}\""
+  if text.chars.any(c => c.is_unsafe_to_print()) { return "\"{codec.escape_bytes(key)}\"" }
+  "\"{text}\""
+}
+
+fn name_of(role: Role) -> Text {
+  match role {
+    :summarizer(child) => "summarizer {child + 1}"
+  }
+}
+
+pub fn for_mistake(mistake: Mistake) -> Text {
+  key = quoted_key(mistake.key)
+  what = match mistake.slip {
+    :unknown_key => "printed a result for the key {key}, which it wasn't given"
+    :second_result => "printed a second result for the key {key}"
+    :no_result => "printed no result for the key {key}"
+  }
+
+  "{name_of(mistake.role)} {what}"
+}
+
+pub fn for_command(failed: CommandFailed) -> Text {
+  what = match failed.trouble {
+    :not_started(cause) => "couldn't be started: {cause}"
+    :exited(code) => "failed with exit code {code}"
+    :killed(signal) => "was killed by signal {signal}"
+    :needs_terminal => "tried to use the terminal"
+    :left_processes => "left processes running, which may have had more to print"
+    :unread_input => "exited before it had read all of its input"
+    :interrupted => "was interrupted"
+  }
+
+  "{name_of(failed.role)} {what}"
+}
