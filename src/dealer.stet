@@ -1,13 +1,14 @@
 // Deals records into one batch for each child, where they wait to be written to it.
-import ./router { ChildCount, Router }
+import ./router { ChildCount, Policy, Router, keeps_routes }
 
 pub type Dealer { pub readonly router: Router, pub readonly batches: List<List<u8>> }
   claim @batches.size == @router.loads.size
 
-pub fn Dealer.new(children: ChildCount) -> Dealer {
+pub fn Dealer.new(children: ChildCount, policy: Policy) -> Dealer {
   claim result.batches.size == children and result.batches.all(batch => batch.is_empty())
+  claim result.router.policy == policy
 
-  Dealer { router: Router.new(children), batches: List.filled(children, List<u8>()) }
+  Dealer { router: Router.new(children, policy), batches: List.filled(children, List<u8>()) }
 }
 
 // Returns the child that the record was dealt to.
@@ -19,9 +20,10 @@ pub fn Dealer.deal(edit self, key: [u8], record: [u8]) -> ignorable Size {
     other == result or @batches[other] == (old @batches)[other]
   }
 
-  // That child is the key's home, which never changes.
-  claim @router.routes.get(key) is some(route) and result == route.home
-  claim every known, route in old @router.routes { @router.routes.get(known)?.home == route.home }
+  // Unless keys may be split, that child is the key's home, which never changes.
+  claim @router.routes.get(key) is some(route) and route.reaches(result)
+  claim @router.policy.may_split or result == @router.routes[key].home
+  claim keeps_routes(old @router, @router) and @router.policy == old @router.policy
 
   child = @router.route(key)
   @batches[child].extend(record)
@@ -42,7 +44,7 @@ pub fn Dealer.take_batch(edit self, child: Size) -> List<u8> {
 }
 
 test "a child's batch has its keys' records, in order, and is handed over once" {
-  var dealer = Dealer.new(2)
+  var dealer = Dealer.new(2, Policy {})
   for record in ["a1", "b2", "a3", "c4"] { dealer.deal(record[..1], record) }
   expect dealer.take_batch(0) == "a1\na3\nc4\n".bytes
   expect dealer.take_batch(1) == "b2\n".bytes

@@ -6,7 +6,7 @@ import tasks
 import ./dealer { Dealer }
 import ./ledger { Ledger, Mistake, Role }
 import ./records { Layout, Splitter }
-import ./router { ChildCount, Router }
+import ./router { ChildCount, Policy, Router }
 import ./shell
 
 // Reading stops while a child has this much waiting for it, so the input is never held whole.
@@ -51,7 +51,7 @@ type State {
 fn State.new(plan: Plan) -> State {
   State {
     plan,
-    dealer: Dealer.new(plan.children),
+    dealer: Dealer.new(plan.children, Policy {}),
     ledger: Ledger.new(),
     input: Splitter.new(),
     outputs: List.filled(plan.children, Splitter.new()),

@@ -1,6 +1,8 @@
+import ./router { Policy }
+
 // Child 0 has a and c, and child 1 has b.
 fn three_keys() -> Router {
-  var router = Router.new(2)
+  var router = Router.new(2, Policy {})
   for key in "a b c a".words() { _ = router.route(key) }
   router
 }

@@ -7,7 +7,7 @@ import ./job { Plan }
 import ./ledger
 import ./messages
 import ./records { Field, Layout }
-import ./router { ChildCount }
+import ./router { ChildCount, max_children }
 
 const command_failed: u8 = 1
 const bad_usage_or_file: u8 = 2
@@ -34,7 +34,7 @@ Options is cli.Cli {
 
 fn Options.plan(self) -> Plan {
   Plan {
-    children: @jobs else min(Process.cpu_count(), 1024),
+    children: @jobs else min(Process.cpu_count(), max_children),
     summarizer: @run,
     record_layout: Layout { delimiter: @delimiter[0], key_field: @key },
     result_layout: Layout { delimiter: @delimiter[0], key_field: @result_key },
