@@ -2,7 +2,7 @@
 import ./router { Router }
 
 // One of the user's running commands.
-pub type Role = summarizer(Size)
+pub type Role = summarizer(Size) | combiner
 
 pub type Slip = unknown_key | second_result | no_result
 pub data Mistake { role: Role, slip: Slip, key: List<u8> }
@@ -10,12 +10,14 @@ pub data Mistake { role: Role, slip: Slip, key: List<u8> }
 pub type Ledger {
   // By the key's number and the child that printed the line.
   summaries: Map<(Int, Size), List<u8>>,
+  // By the key's number.
+  combined: Map<Int, List<u8>>,
 }
 
 pub fn Ledger.new() -> Ledger {
-  claim result.summaries.is_empty()
+  claim result.summaries.is_empty() and result.combined.is_empty()
 
-  Ledger { summaries: Map() }
+  Ledger { summaries: Map(), combined: Map() }
 }
 
 // Files a line that a child printed. It may print one for each key that it was given.
@@ -28,8 +30,10 @@ pub fn Ledger.add_summary(edit self, router: Router, child: Size, key: [u8], lin
     router.routes.position(key) is some(number) and @summaries.get((number, child)) == line
   }
 
-  // No line is ever replaced or dropped.
+  // No other line is added, replaced or dropped, and this one can't pass for the combiner's.
   claim every place, filed in old @summaries { @summaries.get(place) == filed }
+  claim @summaries.size == (old @summaries).size + Int(succeeds)
+  claim identical(@combined, old @combined)
 
   role = Role.summarizer(child)
   number = router.routes.position(key) else fail Mistake { role, slip: :unknown_key, key }
@@ -41,25 +45,87 @@ pub fn Ledger.add_summary(edit self, router: Router, child: Size, key: [u8], lin
   @summaries.put((number, child), line)
 }
 
+// Returns a key's line from each child that got any of its records, for the combiner.
+pub fn Ledger.subtotals(self, router: Router, number: Size) -> List<[u8]> {
+  require number < router.routes.size
+  spec children = router.routes.value_at(number).children()
+  claim succeeds == every child in children { @summaries.has((number, child)) }
+  claim if succeeds {
+    result.size == children.size
+      and every at in 0..result.size { @summaries.get((number, children[at])) == result[at] }
+  }
+
+  var lines = List<[u8]>()
+  for child in router.routes.value_at(number).children() {
+    line = @summaries.get((number, child)) else fail no_result(:summarizer(child), router, number)
+    lines.push(line)
+  }
+
+  lines
+}
+
+// Files a line that the combiner printed. It may print one for each key that was split.
+pub fn Ledger.add_combined(edit self, router: Router, key: [u8], line: [u8]) {
+  claim succeeds
+    == (router.routes.position(key) is some(number)
+      and router.routes.value_at(number).is_split()
+      and not (old @combined).has(number))
+  claim if succeeds {
+    router.routes.position(key) is some(number) and @combined.get(number) == line
+  }
+
+  claim every number, filed in old @combined { @combined.get(number) == filed }
+  claim @combined.size == (old @combined).size + Int(succeeds)
+  claim identical(@summaries, old @summaries)
+
+  role = Role.combiner
+  number = router.routes.position(key) else fail Mistake { role, slip: :unknown_key, key }
+  if not router.routes.value_at(number).is_split() {
+    fail Mistake { role, slip: :unknown_key, key }
+  }
+
+  if @combined.has(number) { fail Mistake { role, slip: :second_result, key } }
+  @combined.put(number, line)
+}
+
+// Whether `line` is the whole result for this key, and not just a subtotal.
+spec fn Ledger.is_result(self, router: Router, number: Int, line: [u8]) -> Bool {
+  route = router.routes.value_at(number)
+  if route.helpers.size > 0 {
+    @combined.get(number) == line
+  } else {
+    @summaries.get((number, route.home)) == line
+  }
+}
+
 // Returns each key's result, in the order in which the keys first appeared.
 pub fn Ledger.results(self, router: Router) -> List<[u8]> {
+  claim succeeds == every number in 0..router.routes.size {
+    route = router.routes.value_at(number)
+    if route.is_split() { @combined.has(number) } else { @summaries.has((number, route.home)) }
+  }
+
   claim if succeeds {
-    result.size == router.routes.size and every number in 0..result.size {
-      @summaries.get((number, router.routes.value_at(number).home)) == result[number]
-    }
+    result.size == router.routes.size
+      and every number in 0..result.size { @is_result(router, number, result[number]) }
   }
 
   var lines = List<[u8]>()
   for number in 0..router.routes.size {
-    home = router.routes.value_at(number).home
-    line = @summaries.get((number, home)) else fail Mistake {
-      role: :summarizer(home),
-      slip: :no_result,
-      key: router.routes.key_at(number),
+    route = router.routes.value_at(number)
+    line = if route.is_split() {
+      @combined.get(number) else fail no_result(:combiner, router, number)
+    } else {
+      @summaries.get((number, route.home))
+        else fail no_result(:summarizer(route.home), router, number)
     }
 
     lines.push(line)
   }
 
   lines
+}
+
+fn no_result(role: Role, router: Router, number: Int) -> Mistake {
+  Mistake { role, slip: :no_result, key: router.routes.key_at(number) }
 }

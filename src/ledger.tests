@@ -43,3 +43,40 @@ test "a key with no result is refused" {
     key: ['b'],
   }
 }
+
+// Child 0 has a, and children 1 and 2 share b. Child 3 has nothing.
+fn with_b_split() -> Router {
+  var router = Router.new(4, Policy { may_split: true, hot_after: 2 })
+  for key in "a b b b".words() { _ = router.route(key) }
+  router
+}
+
+test "a split key's result is the combiner's, and never a subtotal" {
+  router = with_b_split()
+  var ledger = filed(router, [(2, "b1"), (0, "a1"), (1, "b2")])
+  expect ledger.subtotals(router, 1).map(line => line.utf8_lossy()) == ["b2", "b1"]
+  expect shown(ledger, router) fails Mistake { role: :combiner, slip: :no_result, .. }
+  ledger.add_combined(router, "b", "b3")
+  expect shown(ledger, router) == "a1 b3"
+  expect ledger.add_combined(router, "b", "b4") fails Mistake { slip: :second_result, .. }
+}
+
+test "a missing subtotal is refused, and so is one from a child that had no part in the key" {
+  router = with_b_split()
+  expect filed(router, [(1, "b2")]).subtotals(router, 1) fails Mistake {
+    role: :summarizer(2),
+    slip: :no_result,
+    ..,
+  }
+
+  expect filed(router, [(3, "b0")]) fails Mistake { slip: :unknown_key, .. }
+}
+
+test "the combiner can't speak for a key that wasn't split" {
+  var ledger = Ledger.new()
+  expect ledger.add_combined(with_b_split(), each("a", "z"), "1") fails Mistake {
+    role: :combiner,
+    slip: :unknown_key,
+    ..,
+  }
+}

@@ -13,6 +13,7 @@ pub fn quoted_key(key: [u8]) -> Text {
 fn name_of(role: Role) -> Text {
   match role {
     :summarizer(child) => "summarizer {child + 1}"
+    :combiner => "the combiner"
   }
 }
 

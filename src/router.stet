@@ -24,6 +24,15 @@ pub fn Route.is_split(self) -> Bool { not @helpers.is_empty() }
 // Whether this child has got any of the key's records.
 pub fn Route.reaches(self, child: Size) -> Bool { child == @home or @helpers.has(child) }
 
+// Each child that has got any of the key's records, once.
+pub fn Route.children(self) -> List<Size> {
+  claim result == [@home] + @helpers
+
+  var all: List<Size> = [@home]
+  all.extend(@helpers)
+  all
+}
+
 fn Route.count_record(edit self, child: Size) {
   claim @home == old @home and @records == old @records + 1
   claim @helpers == if (old self).reaches(child) { old @helpers } else { old @helpers + [child] }
