@@ -6,7 +6,7 @@ import tasks
 import ./dealer { Dealer }
 import ./ledger { Ledger, Mistake, Role }
 import ./records { Layout, Splitter }
-import ./router { ChildCount, Policy, Router }
+import ./router { ChildCount, Policy, RecordCount, Router }
 import ./shell
 
 // Reading stops while a child has this much waiting for it, so the input is never held whole.
@@ -18,6 +18,8 @@ const batch_taken = tasks.Notify.new()
 pub data Plan {
   children: ChildCount,
   summarizer: Text,
+  combiner: Text?,
+  hot_after: RecordCount,
   record_layout: Layout,
   result_layout: Layout,
 }
@@ -34,8 +36,9 @@ shared port Job = State {
   has_batch,
   has_news,
   take_batch,
-  file_output,
-  end_output,
+  gather_subtotals,
+  take_subtotals,
+  file_result,
   finish,
 }
 
@@ -45,17 +48,17 @@ type State {
   ledger: Ledger,
   input: Splitter,
   has_input_ended: Bool = false,
-  outputs: List<Splitter>,
+  // What's waiting to be written to the combiner.
+  subtotals: List<u8>? = none,
 }
 
 fn State.new(plan: Plan) -> State {
-  State {
-    plan,
-    dealer: Dealer.new(plan.children, Policy {}),
-    ledger: Ledger.new(),
-    input: Splitter.new(),
-    outputs: List.filled(plan.children, Splitter.new()),
-  }
+  // Keys may be split only if there's a way to put them together again.
+  claim result.dealer.router.policy.may_split == (plan.combiner is not none)
+
+  policy = Policy { may_split: plan.combiner is not none, hot_after: plan.hot_after }
+  dealer = Dealer.new(plan.children, policy)
+  State { plan, dealer, ledger: Ledger.new(), input: Splitter.new() }
 }
 
 fn State.deal_chunk(edit self, chunk: [u8]) {
@@ -80,15 +83,30 @@ fn State.take_batch(edit self, child: Size) -> List<u8> {
   @dealer.take_batch(child)
 }
 
-fn State.file_output(edit self, child: Size, chunk: [u8]) fails Mistake {
-  @outputs[child].add(chunk, line => {
-    @ledger.add_summary(@dealer.router, child, @plan.result_layout.key_of(line), line)
-  })
+// Returns false if no key was split. Each key's subtotals are adjacent, as some commands need.
+fn State.gather_subtotals(edit self) -> Bool fails Mistake {
+  router = @dealer.router
+  var gathered = List<u8>()
+  for number in 0..router.routes.size {
+    if not router.routes.value_at(number).is_split() { continue }
+    for line in @ledger.subtotals(router, number) {
+      gathered.extend(line)
+      gathered.push('\n')
+    }
+  }
+
+  if gathered.is_empty() { return false }
+  @subtotals = gathered
+  true
 }
 
-fn State.end_output(edit self, child: Size) fails Mistake {
-  if @outputs[child].finish() is some(line) {
-    @ledger.add_summary(@dealer.router, child, @plan.result_layout.key_of(line), line)
+fn State.take_subtotals(edit self) -> List<u8>? { @subtotals.take() }
+
+fn State.file_result(edit self, role: Role, line: [u8]) fails Mistake {
+  key = @plan.result_layout.key_of(line)
+  match role {
+    :summarizer(child) => @ledger.add_summary(@dealer.router, child, key, line)
+    :combiner => @ledger.add_combined(@dealer.router, key, line)
   }
 }
 
@@ -106,6 +124,10 @@ pub fn run(plan: Plan, edit input: io.Reader) -> Outcome {
     )
 
     if tasks.is_canceled() { fail Interrupted {} }
+    if plan.combiner is some(command) and Job.gather_subtotals() {
+      run_command(:combiner, command, [], () => Job.take_subtotals())
+    }
+
     Job.finish()
   }
 }
@@ -133,14 +155,27 @@ fn summarize(command: Str, child: Size) {
   // record.
   if not wait_for_batch(child) { return }
 
-  shell.run(
+  run_command(
+    :summarizer(child),
     command,
     [exec.Variable { name: "SAMEKEY_CHILD", value: "{child + 1}" }],
     () => if wait_for_batch(child) { Job.take_batch(child) } else { none },
-    chunk => Job.file_output(child, chunk),
-  ) catch shell.Trouble(trouble) {
-    fail CommandFailed { role: :summarizer(child), trouble }
+  )
+}
+
+// Files each line as it's printed, so that a command that prints too much is stopped early.
+fn run_command(
+  role: Role,
+  command: Str,
+  variables: [exec.Variable],
+  next_input: concurrent fn() -> List<u8>?,
+) {
+  var output = Splitter.new()
+  shell.run(command, variables, next_input, chunk => {
+    output.add(chunk, line => Job.file_result(role, line))
+  }) catch shell.Trouble(trouble) {
+    fail CommandFailed { role, trouble }
   }
 
-  Job.end_output(child)
+  if output.finish() is some(line) { Job.file_result(role, line) }
 }

@@ -7,18 +7,20 @@ import ./job { Plan }
 import ./ledger
 import ./messages
 import ./records { Field, Layout }
-import ./router { ChildCount, max_children }
+import ./router { ChildCount, RecordCount, max_children }
 
 const command_failed: u8 = 1
 const bad_usage_or_file: u8 = 2
 
 // Spreads records among copies of a summarizer by key, and prints one result for each key.
 data Options {
-  file: cli.FileOrDash?,        // the records, one on each line (default: standard input)
-  run: Text,                    // the summarizer: a shell command that prints a line for each key
-  jobs: ChildCount?,            // how many copies to run (default: one for each CPU)
-  key: Field = 1,               // which field of a record is its key
-  result_key: Field = 1,        // which field of a result is its key
+  file: cli.FileOrDash?,  // the records, one on each line (default: standard input)
+  run: Text,  // the summarizer: a shell command that prints a line for each key
+  combine: Text?,  // a shell command that merges a key's results; lets hot keys be split
+  hot_after: RecordCount = 1000,  // how many records a key needs before it can be hot
+  jobs: ChildCount?,  // how many copies to run (default: one for each CPU)
+  key: Field = 1,  // which field of a record is its key
+  result_key: Field = 1,  // which field of a result is its key
   delimiter: Delimiter = "\t",  // what separates fields
 }
 
@@ -27,6 +29,7 @@ type Delimiter = Text where it.size == 1, "has to be one ASCII character"
 Options is cli.Cli {
   file as "FILE",
   run as "-r --run COMMAND",
+  combine as "-c --combine COMMAND",
   jobs as "-j --jobs",
   key as "-k --key",
   delimiter as "-d --delimiter"
@@ -36,6 +39,8 @@ fn Options.plan(self) -> Plan {
   Plan {
     children: @jobs else min(Process.cpu_count(), max_children),
     summarizer: @run,
+    combiner: @combine,
+    hot_after: @hot_after,
     record_layout: Layout { delimiter: @delimiter[0], key_field: @key },
     result_layout: Layout { delimiter: @delimiter[0], key_field: @result_key },
   }

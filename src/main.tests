@@ -2,7 +2,7 @@
 import server/scenarios { CommandResult, run_command }
 
 // The stand-in reads lines such as "ann,3", and prints each key's values in the order that it got
-// them, as in "ann,3+1". A few command lines make it misbehave.
+// them, as in "ann,3+1". The command "bracket" marks its results, and a few others misbehave.
 fn fake_shell() -> u8 {
   [_, command] = Env.args() else panic("sh gets -c and a command line")
   input = io.read_stdin() catch _ { return 1 }
@@ -16,7 +16,11 @@ fn fake_shell() -> u8 {
 
   if command == "forget" { values.swap_remove("bob") }
   if command == "invent" { values.put("zed", ["0"]) }
-  for key, list in values { Console.print("{key},{list.join("+")}") }
+  for key, list in values {
+    joined = list.join("+")
+    Console.print(if command == "bracket" { "{key},({joined})" } else { "{key},{joined}" })
+  }
+
   if command == "repeat" { Console.print("ann,0") }
   0
 }
@@ -58,6 +62,103 @@ test "a missing file or a bad option exits with 2" with scenarios {
     expect run_command("gone -r join") == refusal(2, "\"gone\": no such file or folder")
     for option in ["-j 0", "-k 0", "-d ab"] {
       expect run_command("in -r join {option}").exit_code == 2
+    }
+  })
+}
+
+const skewed = "bob,1\nbob,2\nann,3\nbob,4\nbob,5\n"
+
+test "only a split key passes through the combiner" with scenarios {
+  with_tool(() => {
+    expect run_command("-d, -j2 --hot-after 2 -r join -c bracket", input: skewed).stdout
+      == "bob,(1+2+5+4)\nann,3\n"
+  })
+}
+
+test "a hot key stays whole without a combiner" with scenarios {
+  with_tool(() => {
+    expect run_command("-d, -j2 --hot-after 2 -r join", input: skewed).stdout
+      == "bob,1+2+4+5\nann,3\n"
+  })
+}
+
+test "the combiner isn't started if no key was split" with scenarios {
+  with_tool(() => {
+    expect run_command("in -d, -j2 -r join -c fail").exit_code == 0
+  })
+}
+
+test "a combiner that goes wrong leaves an error and no results" with scenarios {
+  with_tool(() => {
+    options = "-d, -j2 --hot-after 2 -r join"
+    expect run_command("{options} -c fail", input: skewed)
+      == refusal(1, "the combiner failed with exit code 3")
+    expect run_command("{options} -c forget", input: skewed)
+      == refusal(1, "the combiner printed no result for the key \"bob\"")
+  })
+}
+
+type Customer = ann | bob | cy | dee
+type FewChildren = Int where 1 <= it <= 4
+
+// What one copy of the stand-in would print. Each record's value is its position.
+fn one_copy(customers: [Customer]) -> Text {
+  var output = ""
+  for first, customer in customers {
+    if customers[..first].has(customer) { continue }
+    var values = List<Text>()
+    for at, other in customers {
+      if other == customer { values.push("{at}") }
+    }
+
+    output.add("{customer.name},{values.join("+")}\n")
+  }
+
+  output
+}
+
+fn input_for(customers: [Customer]) -> Text {
+  var input = ""
+  for at, customer in customers { input.add("{customer.name},{at}\n") }
+  input
+}
+
+// A split key's values may come in any order.
+fn with_values_sorted(output: Str) -> Text {
+  var sorted = ""
+  for line in output.lines() {
+    (key, some(values)) = line.cut(',') else panic("a result has two fields")
+    in_order = values.split('+').list().sorted_by(value => (value.size, value))
+    sorted.add("{key},{in_order.join("+")}\n")
+  }
+
+  sorted
+}
+
+test "the results are those of one copy" (customers: List<Customer>, jobs: FewChildren)
+    with scenarios {
+  with_tool(() => {
+    options = "-d, -j{jobs} --hot-after 2 -r join"
+    whole = run_command(options, input: input_for(customers))
+    expect whole.exit_code == 0 and whole.stdout == one_copy(customers)
+
+    split = run_command("{options} -c join", input: input_for(customers))
+    expect split.exit_code == 0 and with_values_sorted(split.stdout) == one_copy(customers)
+  })
+}
+
+test "whatever fails, and in whatever order, no result is ever wrong" with scenarios {
+  input = input_for([:bob, :bob, :bob, :ann, :bob, :cy, :bob, :ann])
+  right = "bob,0+1+6+2+4\nann,3+7\ncy,5\n"
+  with_tool(() => {
+    result = simulate(() => run_command("-d, -j3 --hot-after 2 -r join -c join", input))
+    if result.exit_code == 0 {
+      expect result.stdout == right
+    } else if result.exit_code == 137 or result.stderr.contains("\"standard output\"") {
+      // What was printed before a kill, or before the output broke, can't be taken back.
+      expect right.starts_with(result.stdout)
+    } else {
+      expect result.stdout == ""
     }
   })
 }

@@ -24,3 +24,12 @@ test -z "$(for got in got.*; do cut -d, -f1 "$got" | sort -u; done | sort | uniq
 seq 500000 > numbers
 timeout 60 "$PROGRAM" numbers -j3 -r cat > out
 cmp numbers out
+
+# With a combiner, a customer who has half of the records is spread over every child.
+awk -F, -v OFS=, 'NR % 2 { $1 = "big" } { print }' sales > skewed
+sh -c "$total" < skewed | sort > expected
+"$PROGRAM" skewed -d, -j4 -r 'tee got.$SAMEKEY_CHILD | '"$total" -c "tee subtotals | $total" > out
+sort out | diff expected -
+sort skewed > all
+sort got.* | cmp all -
+test "$(cut -d, -f1 subtotals | paste -sd " ")" = "big big big big"
