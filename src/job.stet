@@ -27,7 +27,7 @@ pub data Plan {
 pub data CommandFailed { role: Role, trouble: shell.Trouble }
 pub data Interrupted {}
 
-pub data Outcome { router: Router, ledger: Ledger }
+pub data Outcome { router: Router, ledger: Ledger, cpu_times: List<Duration?> }
 
 shared port Job = State {
   deal_chunk,
@@ -110,25 +110,25 @@ fn State.file_result(edit self, role: Role, line: [u8]) fails Mistake {
   }
 }
 
-fn State.finish(edit self) -> Outcome {
+fn State.finish(edit self, take cpu_times: List<Duration?>) -> Outcome {
   ended = replace(edit self, State.new(@plan))
-  Outcome { router: ended.dealer.router, ledger: ended.ledger }
+  Outcome { router: ended.dealer.router, ledger: ended.ledger, cpu_times }
 }
 
 // The first failure stops everything else.
 pub fn run(plan: Plan, edit input: io.Reader) -> Outcome {
   with Job = State.new(plan) {
-    _ = tasks.all(
+    (_, cpu_times) = tasks.all(
       () => deal_input(edit input),
-      () => tasks.each_index(plan.children, child => summarize(plan.summarizer, Size(child))),
+      () => tasks.map_index(plan.children, child => summarize(plan.summarizer, Size(child))),
     )
 
     if tasks.is_canceled() { fail Interrupted {} }
     if plan.combiner is some(command) and Job.gather_subtotals() {
-      run_command(:combiner, command, [], () => Job.take_subtotals())
+      _ = run_command(:combiner, command, [], () => Job.take_subtotals())
     }
 
-    Job.finish()
+    Job.finish(cpu_times)
   }
 }
 
@@ -150,10 +150,10 @@ fn wait_for_batch(child: Size) -> Bool {
   batch_filled.wait_until(forever, () => Job.has_news(child)) and Job.has_batch(child)
 }
 
-fn summarize(command: Str, child: Size) {
+fn summarize(command: Str, child: Size) -> Duration? {
   // Many commands print a line or fail when they get no input, so a child starts at its first
   // record.
-  if not wait_for_batch(child) { return }
+  if not wait_for_batch(child) { return none }
 
   run_command(
     :summarizer(child),
@@ -169,13 +169,14 @@ fn run_command(
   command: Str,
   variables: [exec.Variable],
   next_input: concurrent fn() -> List<u8>?,
-) {
+) -> Duration? {
   var output = Splitter.new()
-  shell.run(command, variables, next_input, chunk => {
+  cpu_time = shell.run(command, variables, next_input, chunk => {
     output.add(chunk, line => Job.file_result(role, line))
   }) catch shell.Trouble(trouble) {
     fail CommandFailed { role, trouble }
   }
 
   if output.finish() is some(line) { Job.file_result(role, line) }
+  cpu_time
 }

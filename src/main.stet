@@ -7,6 +7,7 @@ import ./job { Plan }
 import ./ledger
 import ./messages
 import ./records { Field, Layout }
+import ./report
 import ./router { ChildCount, RecordCount, max_children }
 
 const command_failed: u8 = 1
@@ -22,6 +23,7 @@ data Options {
   key: Field = 1,  // which field of a record is its key
   result_key: Field = 1,  // which field of a result is its key
   delimiter: Delimiter = "\t",  // what separates fields
+  quiet: Bool,  // don't print the report on the balance
 }
 
 type Delimiter = Text where it.size == 1, "has to be one ASCII character"
@@ -32,7 +34,8 @@ Options is cli.Cli {
   combine as "-c --combine COMMAND",
   jobs as "-j --jobs",
   key as "-k --key",
-  delimiter as "-d --delimiter"
+  delimiter as "-d --delimiter",
+  quiet as "-q --quiet"
 }
 
 fn Options.plan(self) -> Plan {
@@ -56,6 +59,10 @@ fn summarize(options: Options) {
       add("\n")
     }
   )
+
+  if not options.quiet {
+    io.print_error(report.describe(outcome.router, outcome.cpu_times))
+  }
 }
 
 fn complain(exit_code: u8, message: Str) -> u8 {

@@ -36,13 +36,29 @@ fn refusal(exit_code: u8, message: Str) -> CommandResult {
 
 test "each key gets one result, from its records in their order" with scenarios {
   with_tool(() => {
-    expect run_command("in -d, -r join -j {each(1, 2, 5)}")
+    expect run_command("in -q -d, -r join -j {each(1, 2, 5)}")
       == CommandResult { stdout: "ann,1+3\nbob,2+5\ncy,4\n" }
   })
 }
 
+test "the report goes to standard error" with scenarios {
+  with_tool(() => {
+    expect run_command("in -d, -j4 -r join").stderr == """
+      child  records  share  keys    cpu
+          1        2  40.0%     1  0.00s
+          2        2  40.0%     1  0.00s
+          3        1  20.0%     1  0.00s
+          4        0   0.0%     0      -
+      5 records, 3 keys; the busiest child had 1.60 times its fair share
+
+      """
+  })
+}
+
 test "no input gives no results, and starts nothing" with scenarios {
-  with_tool(() => { expect run_command("-r fail") == CommandResult {} })
+  with_tool(() => {
+    expect run_command("-r fail") == CommandResult { stderr: "no records\n" }
+  })
 }
 
 test "a summarizer that goes wrong leaves an error and no results" with scenarios {
@@ -151,7 +167,7 @@ test "whatever fails, and in whatever order, no result is ever wrong" with scena
   input = input_for([:bob, :bob, :bob, :ann, :bob, :cy, :bob, :ann])
   right = "bob,0+1+6+2+4\nann,3+7\ncy,5\n"
   with_tool(() => {
-    result = simulate(() => run_command("-d, -j3 --hot-after 2 -r join -c join", input))
+    result = simulate(() => run_command("-q -d, -j3 --hot-after 2 -r join -c join", input))
     if result.exit_code == 0 {
       expect result.stdout == right
     } else if result.exit_code == 137 or result.stderr.contains("\"standard output\"") {

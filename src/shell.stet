@@ -20,12 +20,13 @@ pub type Trouble =
 
 // Runs the command to its end, and succeeds only if it read all of its input and exited with 0.
 // `next_input` waits for more input, and returns none at the end of it, or if it's canceled.
+// Returns the CPU time of the command's processes, if the system reports it.
 pub fn run<E>(
   line: Str,
   variables: [exec.Variable],
   next_input: concurrent fn() -> List<u8>?,
   handle_output: fn([u8]) fails E,
-) {
+) -> Duration? {
   // The child gets a copy of the read end. Ours shows afterward whether it left any input in the
   // pipe, which a successful write doesn't.
   (read_end, write_end) = match Exec.pipe() {
@@ -48,6 +49,9 @@ pub fn run<E>(
     _ = exec.stop(child, :term, grace)
     fail failure
   }
+
+  :ok(user_micros, system_micros, _) = Exec.resource_usage(child) else return none
+  1us * (user_micros + system_micros)
 }
 
 fn start(line: Str, variables: [exec.Variable], input: net.Conn) -> exec.Child {
@@ -91,7 +95,7 @@ fn is_used_up(pipe: net.Conn) -> Bool {
 
 // Returns none if the command ended well.
 fn wait_for_end(child: exec.Child) -> Trouble? {
-  // This keeps the child around for the question below. It also makes `wait` report a stop only
+  // This keeps the child around to be asked about. It also makes `wait` report a stop only
   // if that was for using the terminal.
   Exec.defer_reaping(child, true)
   match Exec.wait(child) {

@@ -14,7 +14,7 @@ fn play(script: Script, input: [Text]) -> Text {
   var chunks = Chunks {}, printed = ""
   for chunk in input { chunks.left.push_back(chunk) }
   with Input = take chunks {
-    run("total", [], () => Input.next(), chunk => printed.add(chunk.utf8_lossy()))
+    _ = run("total", [], () => Input.next(), chunk => printed.add(chunk.utf8_lossy()))
   }
 
   printed

@@ -28,8 +28,11 @@ cmp numbers out
 # With a combiner, a customer who has half of the records is spread over every child.
 awk -F, -v OFS=, 'NR % 2 { $1 = "big" } { print }' sales > skewed
 sh -c "$total" < skewed | sort > expected
-"$PROGRAM" skewed -d, -j4 -r 'tee got.$SAMEKEY_CHILD | '"$total" -c "tee subtotals | $total" > out
+"$PROGRAM" skewed -d, -j4 -r 'tee got.$SAMEKEY_CHILD | '"$total" -c "tee subtotals | $total" \
+  > out 2> report
 sort out | diff expected -
 sort skewed > all
 sort got.* | cmp all -
 test "$(cut -d, -f1 subtotals | paste -sd " ")" = "big big big big"
+test "$(grep -c ' 25.0% ' report)" = 4
+grep -qF 'split key "big": 100,000 records (50.0%) over 4 children' report
