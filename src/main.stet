@@ -1,7 +1,9 @@
 // The command line, the input and output, and the exit codes.
 import cli
 import io
+import sockets
 import system
+import tasks
 import unix
 import ./job { Plan }
 import ./ledger
@@ -9,9 +11,12 @@ import ./messages
 import ./records { Field, Layout }
 import ./report
 import ./router { ChildCount, RecordCount, max_children }
+import ./shell
 
 const command_failed: u8 = 1
 const bad_usage_or_file: u8 = 2
+
+const output_piece_bytes = 64 << 10
 
 // Spreads records among copies of a summarizer by key, and prints one result for each key.
 data Options {
@@ -23,6 +28,7 @@ data Options {
   key: Field = 1,  // which field of a record is its key
   result_key: Field = 1,  // which field of a result is its key
   delimiter: Delimiter = "\t",  // what separates fields
+  out: cli.File?,  // save the results here, all or nothing (default: standard output)
   quiet: Bool,  // don't print the report on the balance
 }
 
@@ -35,8 +41,11 @@ Options is cli.Cli {
   jobs as "-j --jobs",
   key as "-k --key",
   delimiter as "-d --delimiter",
+  out as "-o --out",
   quiet as "-q --quiet"
 }
+
+data Misuse { message: Text }
 
 fn Options.plan(self) -> Plan {
   Plan {
@@ -49,36 +58,72 @@ fn Options.plan(self) -> Plan {
   }
 }
 
-fn summarize(options: Options) {
+fn Options.would_overwrite_input(self) -> Bool {
+  out = @out else return false
+  input = @file?.path() else return false
+  io.is_same_file(input, out.path())
+}
+
+// Writes nothing until every result has been checked. Returns the report.
+fn summarize(options: Options, write: fn([u8]) fails io.Error) -> Text {
   var input = io.reader_or_stdin(options.file?.path())
   outcome = job.run(options.plan(), edit input)
-  results = outcome.ledger.results(outcome.router)
-  io.with_stdout(
-    add => for line in results {
-      add(line)
-      add("\n")
-    }
-  )
 
-  if not options.quiet {
-    io.print_error(report.describe(outcome.router, outcome.cpu_times))
+  var piece = List<u8>()
+  for line in outcome.ledger.results(outcome.router) {
+    piece.extend(line)
+    piece.push('\n')
+    if piece.size >= output_piece_bytes { write(replace(edit piece, [])) }
   }
+
+  write(piece)
+  report.describe(outcome.router, outcome.cpu_times)
+}
+
+fn run(options: Options) {
+  if options.would_overwrite_input() { fail Misuse { message: "--out is the input" } }
+
+  var balance = ""
+  if options.out is some(file) {
+    // The work is inside the save, so that a file that can't be written is noticed at the start.
+    io.save_or_print(file.path(), add => { balance = summarize(options, add) })
+  } else {
+    balance = summarize(options, bytes => io.write_stdout(bytes))
+  }
+
+  if not options.quiet { io.print_error(balance) }
 }
 
 fn complain(exit_code: u8, message: Str) -> u8 {
+  // After a signal, whatever failed only did so because it was stopped.
+  if tasks.is_canceled() { return exit_code }
   io.report(exit_code, "samekey: {system.unquoted_line(message)}")
 }
 
-fn main() -> u8 {
-  options = cli.read<Options>("samekey") catch e { return cli.report(e) }
-  summarize(options) catch failure {
+fn run_for_exit_code(options: Options) -> u8 {
+  run(options) catch failure {
     return match failure {
       job.CommandFailed(failed) => complain(command_failed, messages.for_command(failed))
       ledger.Mistake(mistake) => complain(command_failed, messages.for_mistake(mistake))
       job.Interrupted(_) => complain(command_failed, "interrupted")
-      io.Error(e) => complain(bad_usage_or_file, "{e}")
+      Misuse(misuse) => complain(bad_usage_or_file, misuse.message)
+      io.Error(e) => if e.reason is :closed {
+        unix.SignalKind.pipe.exit_code()
+      } else {
+        complain(bad_usage_or_file, "{e}")
+      }
     }
   }
 
   0
+}
+
+fn main() -> u8 {
+  options = cli.read<Options>("samekey") catch e { return cli.report(e) }
+  (exit_code, received) =
+    sockets.until_signal([:int, :term, :hup], shell.grace + 3s, () => run_for_exit_code(options))
+
+  // Shells expect a program to end by the signal that it received.
+  if received is some(signal) { Signals.exit_with_signal(signal) }
+  exit_code
 }

@@ -1,5 +1,7 @@
 // These tests run the real main on a simulated machine, with a stand-in for the shell.
-import server/scenarios { CommandResult, run_command }
+import server/scenarios {
+  CommandResult, check_all_or_nothing, read_file, run_command, start_command, write_file,
+}
 
 // The stand-in reads lines such as "ann,3", and prints each key's values in the order that it got
 // them, as in "ann,3+1". The command "bracket" marks its results, and a few others misbehave.
@@ -79,6 +81,33 @@ test "a missing file or a bad option exits with 2" with scenarios {
     for option in ["-j 0", "-k 0", "-d ab"] {
       expect run_command("in -r join {option}").exit_code == 2
     }
+  })
+}
+
+test "--out is replaced only by a run that succeeds" with scenarios {
+  with_tool(() => {
+    write_file("out", "old")
+    expect run_command("in -d, -r forget -o out").exit_code == 1 and read_file("out") == "old"
+    expect run_command("in -q -d, -r join -o out") == CommandResult {}
+    expect read_file("out") == "ann,1+3\nbob,2+5\ncy,4\n"
+  })
+}
+
+test "--out is all or nothing, whatever fails" with scenarios {
+  with_tool(() => check_all_or_nothing("in -q -d, -j2 -r join -o out"))
+}
+
+test "--out can't be the input" with scenarios {
+  with_tool(() => {
+    expect run_command("in -r join -o ./in") == refusal(2, "--out is the input")
+  })
+}
+
+test "a reader that goes away ends the run quietly" with scenarios {
+  with_tool(() => {
+    process = start_command("in -d, -r join")
+    process.close_output()
+    expect process.wait_for_exit(1m) == 141
   })
 }
 
