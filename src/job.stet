@@ -5,7 +5,7 @@ import io
 import tasks
 import ./dealer { Dealer }
 import ./ledger { Ledger, Mistake, Role }
-import ./records { Layout, Splitter }
+import ./records { Format, Layout, Splitter, UnclosedQuote }
 import ./router { ChildCount, Policy, RecordCount, Router }
 import ./shell
 
@@ -27,6 +27,9 @@ pub data Plan {
 pub data CommandFailed { role: Role, trouble: shell.Trouble }
 pub data Interrupted {}
 
+// A command's output ended inside quotes. An UnclosedQuote is about the input.
+pub data OutputCutShort { role: Role }
+
 pub data Outcome { router: Router, ledger: Ledger, cpu_times: List<Duration?> }
 
 shared port Job = State {
@@ -47,6 +50,8 @@ type State {
   dealer: Dealer,
   ledger: Ledger,
   input: Splitter,
+  // The latest key, which is kept only so that its memory is reused.
+  key: List<u8> = [],
   has_input_ended: Bool = false,
   // What's waiting to be written to the combiner.
   subtotals: List<u8>? = none,
@@ -58,16 +63,24 @@ fn State.new(plan: Plan) -> State {
 
   policy = Policy { may_split: plan.combiner is not none, hot_after: plan.hot_after }
   dealer = Dealer.new(plan.children, policy)
-  State { plan, dealer, ledger: Ledger.new(), input: Splitter.new() }
+  State { plan, dealer, ledger: Ledger.new(), input: Splitter.new(plan.record_layout.format) }
 }
 
 fn State.deal_chunk(edit self, chunk: [u8]) {
-  @input.add(chunk, record => { @dealer.deal(@plan.record_layout.key_of(record), record) })
+  @input.add(chunk, record => {
+    @plan.record_layout.read_key(record, edit @key)
+    @dealer.deal(@key, record)
+  })
+
   batch_filled.wake_all()
 }
 
-fn State.end_input(edit self) {
-  if @input.finish() is some(record) { @dealer.deal(@plan.record_layout.key_of(record), record) }
+fn State.end_input(edit self) fails UnclosedQuote {
+  if @input.finish() is some(record) {
+    @plan.record_layout.read_key(record, edit @key)
+    @dealer.deal(@key, record)
+  }
+
   @has_input_ended = true
   batch_filled.wake_all()
 }
@@ -103,10 +116,10 @@ fn State.gather_subtotals(edit self) -> Bool fails Mistake {
 fn State.take_subtotals(edit self) -> List<u8>? { @subtotals.take() }
 
 fn State.file_result(edit self, role: Role, line: [u8]) fails Mistake {
-  key = @plan.result_layout.key_of(line)
+  @plan.result_layout.read_key(line, edit @key)
   match role {
-    :summarizer(child) => @ledger.add_summary(@dealer.router, child, key, line)
-    :combiner => @ledger.add_combined(@dealer.router, key, line)
+    :summarizer(child) => @ledger.add_summary(@dealer.router, child, @key, line)
+    :combiner => @ledger.add_combined(@dealer.router, @key, line)
   }
 }
 
@@ -120,12 +133,12 @@ pub fn run(plan: Plan, edit input: io.Reader) -> Outcome {
   with Job = State.new(plan) {
     (_, cpu_times) = tasks.all(
       () => deal_input(edit input),
-      () => tasks.map_index(plan.children, child => summarize(plan.summarizer, Size(child))),
+      () => tasks.map_index(plan.children, child => summarize(plan, Size(child))),
     )
 
     if tasks.is_canceled() { fail Interrupted {} }
     if plan.combiner is some(command) and Job.gather_subtotals() {
-      _ = run_command(:combiner, command, [], () => Job.take_subtotals())
+      _ = run_command(:combiner, command, plan.result_layout.format, [], () => Job.take_subtotals())
     }
 
     Job.finish(cpu_times)
@@ -150,14 +163,15 @@ fn wait_for_batch(child: Size) -> Bool {
   batch_filled.wait_until(forever, () => Job.has_news(child)) and Job.has_batch(child)
 }
 
-fn summarize(command: Str, child: Size) -> Duration? {
+fn summarize(plan: Plan, child: Size) -> Duration? {
   // Many commands print a line or fail when they get no input, so a child starts at its first
   // record.
   if not wait_for_batch(child) { return none }
 
   run_command(
     :summarizer(child),
-    command,
+    plan.summarizer,
+    plan.result_layout.format,
     [exec.Variable { name: "SAMEKEY_CHILD", value: "{child + 1}" }],
     () => if wait_for_batch(child) { Job.take_batch(child) } else { none },
   )
@@ -167,16 +181,18 @@ fn summarize(command: Str, child: Size) -> Duration? {
 fn run_command(
   role: Role,
   command: Str,
+  format: Format,
   variables: [exec.Variable],
   next_input: concurrent fn() -> List<u8>?,
 ) -> Duration? {
-  var output = Splitter.new()
+  var output = Splitter.new(format)
   cpu_time = shell.run(command, variables, next_input, chunk => {
     output.add(chunk, line => Job.file_result(role, line))
   }) catch shell.Trouble(trouble) {
     fail CommandFailed { role, trouble }
   }
 
-  if output.finish() is some(line) { Job.file_result(role, line) }
+  last = output.finish() catch _ { fail OutputCutShort { role } }
+  if last is some(line) { Job.file_result(role, line) }
   cpu_time
 }

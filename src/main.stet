@@ -8,7 +8,7 @@ import unix
 import ./job { Plan }
 import ./ledger
 import ./messages
-import ./records { Field, Layout }
+import ./records { Field, Format, Layout, UnclosedQuote }
 import ./report
 import ./router { ChildCount, RecordCount, max_children }
 import ./shell
@@ -27,12 +27,16 @@ data Options {
   jobs: ChildCount?,  // how many copies to run (default: one for each CPU)
   key: Field = 1,  // which field of a record is its key
   result_key: Field = 1,  // which field of a result is its key
-  delimiter: Delimiter = "\t",  // what separates fields
+  delimiter: Delimiter?,  // between fields: a character, or "blanks" (default: a tab)
+  result_delimiter: Delimiter?,  // the same, for results (default: as for records)
+  csv: Bool,  // fields may be in double quotes, and the default delimiter is a comma
   out: cli.File?,  // save the results here, all or nothing (default: standard output)
   quiet: Bool,  // don't print the report on the balance
 }
 
-type Delimiter = Text where it.size == 1, "has to be one ASCII character"
+type Delimiter = Text
+  where it == "blanks" or (it.size == 1 and it != "\n" and it != "\""),
+    "has to be \"blanks\" or one ASCII character, other than a line feed or a double quote"
 
 Options is cli.Cli {
   file as "FILE",
@@ -47,14 +51,22 @@ Options is cli.Cli {
 
 data Misuse { message: Text }
 
+fn format_for(delimiter: Delimiter?, is_csv: Bool) -> Format {
+  text = delimiter else return if is_csv { :csv(',') } else { :plain('\t') }
+  if text == "blanks" { :blanks } else if is_csv { :csv(text[0]) } else { :plain(text[0]) }
+}
+
 fn Options.plan(self) -> Plan {
   Plan {
     children: @jobs else min(Process.cpu_count(), max_children),
     summarizer: @run,
     combiner: @combine,
     hot_after: @hot_after,
-    record_layout: Layout { delimiter: @delimiter[0], key_field: @key },
-    result_layout: Layout { delimiter: @delimiter[0], key_field: @result_key },
+    record_layout: Layout { format: format_for(@delimiter, @csv), key_field: @key },
+    result_layout: Layout {
+      format: format_for(@result_delimiter else @delimiter, @csv),
+      key_field: @result_key,
+    },
   }
 }
 
@@ -105,7 +117,9 @@ fn run_for_exit_code(options: Options) -> u8 {
     return match failure {
       job.CommandFailed(failed) => complain(command_failed, messages.for_command(failed))
       ledger.Mistake(mistake) => complain(command_failed, messages.for_mistake(mistake))
+      job.OutputCutShort(output) => complain(command_failed, messages.for_output(output))
       job.Interrupted(_) => complain(command_failed, "interrupted")
+      UnclosedQuote(_) => complain(bad_usage_or_file, "the input has a quote that's never closed")
       Misuse(misuse) => complain(bad_usage_or_file, misuse.message)
       io.Error(e) => if e.reason is :closed {
         unix.SignalKind.pipe.exit_code()

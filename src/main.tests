@@ -23,6 +23,7 @@ fn fake_shell() -> u8 {
     Console.print(if command == "bracket" { "{key},({joined})" } else { "{key},{joined}" })
   }
 
+  if command == "quote" { Console.print("\"") }
   if command == "repeat" { Console.print("ann,0") }
   0
 }
@@ -108,6 +109,16 @@ test "a reader that goes away ends the run quietly" with scenarios {
     process = start_command("in -d, -r join")
     process.close_output()
     expect process.wait_for_exit(1m) == 141
+  })
+}
+
+test "a quote that's never closed is blamed on the input or the command that has it"
+    with scenarios {
+  with_tool(() => {
+    expect run_command("--csv -r join", input: "ann,\"1\n")
+      == refusal(2, "the input has a quote that's never closed")
+    expect run_command("in --csv -j1 -r quote")
+      == refusal(1, "summarizer 1 printed a quote that it never closed")
   })
 }
 

@@ -1,6 +1,6 @@
 // Words the reasons why a run failed. People count children from 1.
 import codec
-import ./job { CommandFailed }
+import ./job { CommandFailed, OutputCutShort }
 import ./ledger { Mistake, Role }
 
 // A key may be any bytes, and may even be a whole line if the delimiter is wrong.
@@ -26,6 +26,10 @@ pub fn for_mistake(mistake: Mistake) -> Text {
   }
 
   "{name_of(mistake.role)} {what}"
+}
+
+pub fn for_output(cut_short: OutputCutShort) -> Text {
+  "{name_of(cut_short.role)} printed a quote that it never closed"
 }
 
 pub fn for_command(failed: CommandFailed) -> Text {

@@ -1,5 +1,9 @@
-fn key(record: Str, key_field: Field) -> Text {
-  Layout { delimiter: ',', key_field }.key_of(record).utf8_lossy()
+import csv
+
+fn key(record: Str, key_field: Field, format: Format = :plain(',')) -> Text {
+  var found: List<u8> = ['?']
+  Layout { format, key_field }.read_key(record, edit found)
+  found.utf8_lossy()
 }
 
 test "the key is the chosen field" {
@@ -15,8 +19,8 @@ test "a carriage return at the end isn't part of a key" {
   expect key("a,b\r", 2) == "b" and key("b\r,1", 1) == "b"
 }
 
-fn split(input: [u8], chunk_size: Size) -> List<List<u8>> {
-  var splitter = Splitter.new(), found = List<List<u8>>()
+fn split(input: [u8], chunk_size: Size, format: Format = :plain(',')) -> List<List<u8>> {
+  var splitter = Splitter.new(format), found = List<List<u8>>()
   for chunk in input.chunks(chunk_size) { splitter.add(chunk, record => found.push(record)) }
   if splitter.finish() is some(last) { found.push(last) }
   found
@@ -24,6 +28,7 @@ fn split(input: [u8], chunk_size: Size) -> List<List<u8>> {
 
 table Piece | text: Str {
   letter    | "a"
+  quote     | "\""
   comma     | ","
   line_feed | "\n"
   cr        | "\r"
@@ -36,4 +41,36 @@ test "the records are the lines, wherever the chunks end" (pieces: List<Piece>, 
   var lines: List<List<u8>> = input.bytes.split('\n').map(line => copy line)
   if lines[lines.size - 1].is_empty() { _ = lines.pop() }
   expect split(input, size) == lines
+}
+
+test "blanks separate fields as they do in the output of uniq -c" {
+  expect key("     12 ann", 2, :blanks) == "ann" and key("a \t b", 3, :blanks) == ""
+}
+
+test "a CSV key is the same with or without quotes" {
+  expect key(`"a,b",ann`, 2, :csv(',')) == "ann" and key(`1,"ann"` + "\r", 2, :csv(',')) == "ann"
+  expect key(`"5"" disk",1`, 1, :csv(',')) == `5" disk`
+  expect key(`5" disk,1`, 1, :csv(',')) == `5" disk`
+}
+
+test "a quote in the middle of a field doesn't swallow the next record" {
+  expect split("5\" disk,1\n3\" disk,2\n", 99, :csv(',')).size == 2
+}
+
+test "a quote that's never closed is refused" {
+  expect split("a,\"b\nc,d\n", 99, :csv(',')) fails UnclosedQuote {}
+}
+
+fn text_of(pieces: [Piece]) -> Text { pieces.map(piece => piece.text).join("") }
+
+test "CSV from another writer gives back its rows and their keys" (
+  rows: List<(List<Piece>, List<Piece>)>,
+  size: ChunkSize,
+) {
+  var writer = csv.Writer.for_programs(',')
+  for (first, second) in rows { writer.write_row([text_of(first), text_of(second) + "."]) }
+
+  found = split(writer.take_text(), size, :csv(','))
+  expect found.map(record => key(record.utf8_lossy(), 2, :csv(',')))
+    == rows.map(((_, second)) => text_of(second) + ".")
 }

@@ -36,3 +36,12 @@ sort got.* | cmp all -
 test "$(cut -d, -f1 subtotals | paste -sd " ")" = "big big big big"
 test "$(grep -c ' 25.0% ' report)" = 4
 grep -qF 'split key "big": 100,000 records (50.0%) over 4 children' report
+
+# Results can have another layout than records.
+printf '1\tann\n2\tbob\n3\tann\n' |
+  "$PROGRAM" -q -k2 -r 'cut -f2 | sort | uniq -c' --result-key 2 --result-delimiter blanks > out
+test "$(awk '{ print $1, $2 }' out | paste -sd ' ')" = "2 ann 1 bob"
+
+# A CSV record is passed on whole, with its quotes and line breaks.
+printf '"Lee, Ann","two\nlines"\r\n"Lee, Bob",1\r\n' > quoted
+"$PROGRAM" quoted -q --csv -j2 -r cat | cmp quoted -
