@@ -5,12 +5,15 @@ import io
 import tasks
 import ./dealer { Dealer }
 import ./ledger { Ledger, Mistake, Role }
-import ./records { Format, Layout, Splitter, UnclosedQuote }
+import ./records { Format, Layout, Splitter }
 import ./router { ChildCount, Policy, RecordCount, Router }
 import ./shell
 
 // Reading stops while a child has this much waiting for it, so the input is never held whole.
 const max_batch_bytes = 256 << 10
+
+// Spreadsheets put this at the start of a file. It would otherwise be part of the first key.
+const byte_order_mark = "\u{feff}"
 
 const batch_filled = tasks.Notify.new()
 const batch_taken = tasks.Notify.new()
@@ -20,6 +23,7 @@ pub data Plan {
   summarizer: Text,
   combiner: Text?,
   hot_after: RecordCount,
+  has_header: Bool,
   record_layout: Layout,
   result_layout: Layout,
 }
@@ -33,7 +37,7 @@ pub data OutputCutShort { role: Role }
 pub data Outcome { router: Router, ledger: Ledger, cpu_times: List<Duration?> }
 
 shared port Job = State {
-  deal_chunk,
+  deal,
   end_input,
   has_room,
   has_batch,
@@ -49,7 +53,7 @@ type State {
   plan: Plan,
   dealer: Dealer,
   ledger: Ledger,
-  input: Splitter,
+  expects_header: Bool,
   // The latest key, which is kept only so that its memory is reused.
   key: List<u8> = [],
   has_input_ended: Bool = false,
@@ -63,24 +67,16 @@ fn State.new(plan: Plan) -> State {
 
   policy = Policy { may_split: plan.combiner is not none, hot_after: plan.hot_after }
   dealer = Dealer.new(plan.children, policy)
-  State { plan, dealer, ledger: Ledger.new(), input: Splitter.new(plan.record_layout.format) }
+  State { plan, dealer, ledger: Ledger.new(), expects_header: plan.has_header }
 }
 
-fn State.deal_chunk(edit self, chunk: [u8]) {
-  @input.add(chunk, record => {
-    @plan.record_layout.read_key(record, edit @key)
-    @dealer.deal(@key, record)
-  })
-
-  batch_filled.wake_all()
+fn State.deal(edit self, record: [u8]) {
+  if replace(edit @expects_header, false) { return }
+  @plan.record_layout.read_key(record, edit @key)
+  @dealer.deal(@key, record)
 }
 
-fn State.end_input(edit self) fails UnclosedQuote {
-  if @input.finish() is some(record) {
-    @plan.record_layout.read_key(record, edit @key)
-    @dealer.deal(@key, record)
-  }
-
+fn State.end_input(edit self) {
   @has_input_ended = true
   batch_filled.wake_all()
 }
@@ -132,7 +128,7 @@ fn State.finish(edit self, take cpu_times: List<Duration?>) -> Outcome {
 pub fn run(plan: Plan, edit input: io.Reader) -> Outcome {
   with Job = State.new(plan) {
     (_, cpu_times) = tasks.all(
-      () => deal_input(edit input),
+      () => deal_input(edit input, plan.record_layout.format),
       () => tasks.map_index(plan.children, child => summarize(plan, Size(child))),
     )
 
@@ -145,9 +141,21 @@ pub fn run(plan: Plan, edit input: io.Reader) -> Outcome {
   }
 }
 
-fn deal_input(edit input: io.Reader) {
+fn skip_byte_order_mark(edit input: io.Reader) {
+  // Waiting for more bytes than it takes to tell would hold back a short first record.
+  for size in 1..=byte_order_mark.size {
+    if input.fill(size) < size or input.buffered()[size - 1] != byte_order_mark[size - 1] { return }
+  }
+
+  input.skip(byte_order_mark.size)
+}
+
+fn deal_input(edit input: io.Reader, format: Format) {
+  skip_byte_order_mark(edit input)
+  var splitter = Splitter.new(format)
   while input.next() is some(chunk) {
-    Job.deal_chunk(chunk)
+    splitter.add(chunk, record => Job.deal(record))
+    batch_filled.wake_all()
 
     // Reading a file never waits, so the other tasks have to be given their turn.
     if not (tasks.yield_now() and batch_taken.wait_until(forever, () => Job.has_room())) {
@@ -155,6 +163,7 @@ fn deal_input(edit input: io.Reader) {
     }
   }
 
+  if splitter.finish() is some(record) { Job.deal(record) }
   Job.end_input()
 }
 

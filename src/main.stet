@@ -30,6 +30,7 @@ data Options {
   delimiter: Delimiter?,  // between fields: a character, or "blanks" (default: a tab)
   result_delimiter: Delimiter?,  // the same, for results (default: as for records)
   csv: Bool,  // fields may be in double quotes, and the default delimiter is a comma
+  skip_header: Bool,  // the first line names the columns, and no child gets it
   out: cli.File?,  // save the results here, all or nothing (default: standard output)
   quiet: Bool,  // don't print the report on the balance
 }
@@ -62,6 +63,7 @@ fn Options.plan(self) -> Plan {
     summarizer: @run,
     combiner: @combine,
     hot_after: @hot_after,
+    has_header: @skip_header,
     record_layout: Layout { format: format_for(@delimiter, @csv), key_field: @key },
     result_layout: Layout {
       format: format_for(@result_delimiter else @delimiter, @csv),

@@ -122,6 +122,20 @@ test "a quote that's never closed is blamed on the input or the command that has
   })
 }
 
+test "a header and a byte-order mark aren't records" with scenarios {
+  with_tool(() => {
+    expect run_command("--csv -r join --skip-header", input: "name,n\nann,1\n").stdout == "ann,1\n"
+    expect run_command("--csv -r fail --skip-header", input: "name,n").exit_code == 0
+    expect run_command("--csv -r join", input: "\u{feff}ann,1\nann,2\n").stdout == "ann,1+2\n"
+  })
+}
+
+test "a blank line is a record with the empty key" with scenarios {
+  with_tool(() => {
+    expect run_command("-d, -r join", input: "\nann,1\n").stdout == ",\nann,1\n"
+  })
+}
+
 const skewed = "bob,1\nbob,2\nann,3\nbob,4\nbob,5\n"
 
 test "only a split key passes through the combiner" with scenarios {
