@@ -50,7 +50,7 @@ Options is cli.Cli {
   quiet as "-q --quiet"
 }
 
-data Misuse { message: Text }
+data OutIsInput {}
 
 fn format_for(delimiter: Delimiter?, is_csv: Bool) -> Format {
   text = delimiter else return if is_csv { :csv(',') } else { :plain('\t') }
@@ -72,15 +72,23 @@ fn Options.plan(self) -> Plan {
   }
 }
 
-fn Options.would_overwrite_input(self) -> Bool {
-  out = @out else return false
-  input = @file?.path() else return false
-  io.is_same_file(input, out.path())
+// Refuses an input that the results would replace.
+fn open_input(options: Options) -> io.Reader {
+  if options.file?.path() is some(path) {
+    if options.out is some(out) and io.is_same_file(path, out.path()) { fail OutIsInput {} }
+    return io.reader(path)
+  }
+
+  redirected = io.open_stdin() else return io.stdin()
+  if options.out is some(out) and io.stat(out.path()) is some(existing) {
+    if existing.is_same_file(redirected.stat()) { fail OutIsInput {} }
+  }
+
+  redirected.into_reader()
 }
 
 // Writes nothing until every result has been checked. Returns the report.
-fn summarize(options: Options, write: fn([u8]) fails io.Error) -> Text {
-  var input = io.reader_or_stdin(options.file?.path())
+fn summarize(options: Options, edit input: io.Reader, write: fn([u8]) fails io.Error) -> Text {
   outcome = job.run(options.plan(), edit input)
 
   var piece = List<u8>()
@@ -95,14 +103,12 @@ fn summarize(options: Options, write: fn([u8]) fails io.Error) -> Text {
 }
 
 fn run(options: Options) {
-  if options.would_overwrite_input() { fail Misuse { message: "--out is the input" } }
-
-  var balance = ""
+  var input = open_input(options), balance = ""
   if options.out is some(file) {
     // The work is inside the save, so that a file that can't be written is noticed at the start.
-    io.save_or_print(file.path(), add => { balance = summarize(options, add) })
+    io.save_or_print(file.path(), add => { balance = summarize(options, edit input, add) })
   } else {
-    balance = summarize(options, bytes => io.write_stdout(bytes))
+    balance = summarize(options, edit input, bytes => io.write_stdout(bytes))
   }
 
   if not options.quiet { io.print_error(balance) }
@@ -122,7 +128,7 @@ fn run_for_exit_code(options: Options) -> u8 {
       job.OutputCutShort(output) => complain(command_failed, messages.for_output(output))
       job.Interrupted(_) => complain(command_failed, "interrupted")
       UnclosedQuote(_) => complain(bad_usage_or_file, "the input has a quote that's never closed")
-      Misuse(misuse) => complain(bad_usage_or_file, misuse.message)
+      OutIsInput(_) => complain(bad_usage_or_file, "--out is the input")
       io.Error(e) => if e.reason is :closed {
         unix.SignalKind.pipe.exit_code()
       } else {

@@ -3,11 +3,17 @@ import codec
 import ./job { CommandFailed, OutputCutShort }
 import ./ledger { Mistake, Role }
 
+const max_shown_key_bytes = 100
+
 // A key may be any bytes, and may even be a whole line if the delimiter is wrong.
 pub fn quoted_key(key: [u8]) -> Text {
-  text = key.utf8() else return "\"{codec.escape_bytes(key)}\""
-  if text.chars.any(c => c.is_unsafe_to_print()) { return "\"{codec.escape_bytes(key)}\"" }
-  "\"{text}\""
+  if key.size <= max_shown_key_bytes { return "\"{printable(key)}\"" }
+  "\"{printable(key[..max_shown_key_bytes].trim_partial_char())}\"..."
+}
+
+fn printable(bytes: [u8]) -> Text {
+  if bytes.utf8() is some(text) and not text.chars.any(c => c.is_unsafe_to_print()) { return text }
+  codec.escape_bytes(bytes)
 }
 
 fn name_of(role: Role) -> Text {

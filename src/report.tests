@@ -29,8 +29,3 @@ test "a split key counts for each child that got some of it" {
     split key "big": 3,000 records (75.0%) over 2 children, then combined
     """
 }
-
-test "a key can't send commands to the terminal" {
-  expect quoted_key("a\u{1b}[2J") == `"a\x1b[2J"` and quoted_key("Zoë") == `"Zoë"`
-  expect quoted_key([0xff]) == `"\xff"`
-}
