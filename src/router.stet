@@ -74,6 +74,11 @@ pub fn Router.is_hot(self, route: Route) -> Bool {
       and 2 * route.records * @loads.size > @total
       and 4 * @loads[route.home] * @loads.size > 5 * @total)
 
+  // Splitting is never in vain: some other child has had fewer records than the key's home.
+  claim if result {
+    any load in @loads { load < @loads[route.home] }
+  }
+
   children = i128(@loads.size)
   route.records >= @policy.hot_after
     and 2 * children * route.records > @total
