@@ -97,6 +97,17 @@ pub fn Router.route(edit self, key: [u8]) -> Size {
   claim @routes.get(key) is some(route) and route.reaches(result)
   claim keeps_routes(old self, self)
 
+  // It knows of no other child, and the other keys' routes are left alone.
+  claim every child: Size {
+    if @routes[key].reaches(child) {
+      child == result or ((old @routes).get(key) is some(before) and before.reaches(child))
+    }
+  }
+
+  claim every other: List<u8> {
+    other == key or @routes.get(other) == (old @routes).get(other)
+  }
+
   // A key is first split only when it's hot.
   claim if @routes[key].is_split() {
     (old @routes).get(key) is some(before) and (before.is_split() or (old self).is_hot(before))
