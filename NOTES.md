@@ -12,3 +12,14 @@
 5. I get exactly one result for each key. If anything went wrong, I get an error and no results.
 6. However much my commands print, and whenever they print it, the run doesn't jam.
 7. When the run is over, however it ended, none of my commands is still running.
+
+## Other rules
+- Keys are compared byte for byte, after CSV quotes and a final carriage return are removed. Case and spaces count.
+- A blank line, or a record with too few fields, is a record with the empty key.
+- A last record with no line feed gets one. A byte-order mark at the start of the input is dropped.
+- With `--csv`, a quote is special only in a field that begins with one, and one that's never closed fails the run. Fields that are separated by `blanks` are never quoted.
+- New keys go to the children in turn, so the same input and options always give the same routing.
+- A child starts at its first record. With fewer keys than children, some may never start.
+- At the first failure, or at SIGINT, SIGTERM or SIGHUP, the commands get SIGTERM, and SIGKILL two seconds later. If this program is killed, so are they.
+- A command fails the run if a process of its own outlasts its shell by a second, or if it reads from the terminal. What it writes to standard error is passed through.
+- `--out` can't be the input. If the reader of standard output goes away, the exit code is 141, with no message.
