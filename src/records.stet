@@ -17,7 +17,7 @@ pub fn Layout.read_key(self, record: [u8], edit key: List<u8>) {
   match @format {
     :plain(delimiter) => key.extend(plain_field(record, delimiter, @key_field))
     :csv(delimiter) => add_csv_field(record, delimiter, @key_field, edit key)
-    :blanks => if record.words().get(@key_field - 1) is some(word) { key.extend(word) }
+    :blanks => key.extend(blanks_field(record, @key_field))
   }
 
   // A command may keep the CR of a CR LF or drop it, so it can't be what tells two keys apart.
@@ -26,6 +26,20 @@ pub fn Layout.read_key(self, record: [u8], edit key: List<u8>) {
 
 fn plain_field(record: [u8], delimiter: u8, wanted: Field) -> [u8] {
   record.split(delimiter).get(wanted - 1) else []
+}
+
+const spaces_and_tabs = ascii_set(" \t")
+
+// `words` won't do, since it also splits at form feeds and carriage returns.
+fn blanks_field(record: [u8], wanted: Field) -> [u8] {
+  var rest = record, field = 1
+  loop {
+    rest = rest[rest.skip(0, spaces_and_tabs)..]
+    end = rest.find_in(spaces_and_tabs) else return if field == wanted { rest } else { [] }
+    if field == wanted { return rest[..end] }
+    rest = rest[end + 1..]
+    field += 1
+  }
 }
 
 // Where a reader is in a line of CSV. A quote is special only if its field begins with one.

@@ -47,6 +47,50 @@ test "blanks separate fields as they do in the output of uniq -c" {
   expect key("     12 ann", 2, :blanks) == "ann" and key("a \t b", 3, :blanks) == ""
 }
 
+test "other white space is part of a field, as it is in awk" {
+  odd = each("\u{b}", "\u{c}", "\r")
+  expect key("a{odd}b c", 1, :blanks) == "a{odd}b" and key("a{odd}b c", 2, :blanks) == "c"
+}
+
+table Blank | text: Str {
+  space     | " "
+  tab       | "\t"
+}
+
+table NonBlank   | text: Str {
+  letter         | "a"
+  quote          | "\""
+  comma          | ","
+  cr             | "\r"
+  form_feed      | "\u{c}"
+  vertical_tab   | "\u{b}"
+  nul            | "\u{0}"
+  no_break_space | "\u{a0}"
+}
+
+type Gap = List<Blank> where it.size > 0
+type Word = List<NonBlank> where it.size > 0
+
+test "words between runs of spaces and tabs are the fields" (
+  indent: List<Blank>,
+  words: List<(Word, Gap)>,
+  ends_in_blanks: Bool,
+) {
+  var record = indent.map(blank => blank.text).join(""), fields = List<Text>()
+  for at, (word, gap) in words {
+    field = word.map(piece => piece.text).join("")
+    fields.push(field)
+    record.add(field)
+    if at < words.size - 1 or ends_in_blanks { record.add(gap.map(blank => blank.text).join("")) }
+  }
+
+  for at, field in fields {
+    expect key(record, at + 1, :blanks) == field.trim_suffix("\r")
+  }
+
+  expect key(record, fields.size + 1, :blanks) == ""
+}
+
 test "a CSV key is the same with or without quotes" {
   expect key(`"a,b",ann`, 2, :csv(',')) == "ann" and key(`1,"ann"` + "\r", 2, :csv(',')) == "ann"
   expect key(`"5"" disk",1`, 1, :csv(',')) == `5" disk`
