@@ -154,7 +154,7 @@ fn deal_input(edit input: io.Reader, format: Format) {
   skip_byte_order_mark(edit input)
   var splitter = Splitter.new(format)
   while input.next() is some(chunk) {
-    splitter.add(chunk, record => Job.deal(record))
+    for record in splitter.add(chunk).records() { Job.deal(record) }
     batch_filled.wake_all()
 
     // Reading a file never waits, so the other tasks have to be given their turn.
@@ -196,7 +196,7 @@ fn run_command(
 ) -> Duration? {
   var output = Splitter.new(format)
   cpu_time = shell.run(command, variables, next_input, chunk => {
-    output.add(chunk, line => Job.file_result(role, line))
+    for line in output.add(chunk).records() { Job.file_result(role, line) }
   }) catch shell.Trouble(trouble) {
     fail CommandFailed { role, trouble }
   }

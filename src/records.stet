@@ -77,46 +77,130 @@ fn add_csv_field(record: [u8], delimiter: u8, wanted: Field, edit key: List<u8>)
 
 pub data UnclosedQuote {}
 
+// The records one after another, each followed by a line feed.
+pub spec fn joined(records: [[u8]]) -> [u8] { records.flat_map(record => record + ['\n']) }
+
+// Where a reader is after these bytes. Only CSV has quotes to keep track of.
+spec fn place_after(format: Format, start: Place, bytes: [u8]) -> Place {
+  :csv(delimiter) = format else return start
+  last = bytes.last() else return start
+  next_place(place_after(format, start, bytes[..bytes.size - 1]), symbol_of(last, delimiter))
+}
+
+// Whether every line feed in these bytes is inside quotes.
+spec fn has_no_end(format: Format, start: Place, bytes: [u8]) -> Bool {
+  every at in 0..bytes.size {
+    bytes[at] != '\n' or place_after(format, start, bytes[..at]) is :in_quotes
+  }
+}
+
+// Whether these bytes are neither a part of a record nor several records.
+pub spec fn is_one_record(format: Format, bytes: [u8]) -> Bool {
+  has_no_end(format, :field_start, bytes)
+    and place_after(format, :field_start, bytes) is not :in_quotes
+}
+
+proof fn reads_on(format: Format, start: Place, first: [u8], second: [u8]) {
+  spec middle = place_after(format, start, first)
+  claim place_after(format, start, first + second) == place_after(format, middle, second)
+  claim has_no_end(format, start, first + second)
+    == (has_no_end(format, start, first) and has_no_end(format, middle, second))
+}
+
+// The records that end in one chunk, without their line feeds. Only the first is a copy, since it
+// may have begun in an earlier chunk.
+pub type Cut { first: List<u8>? = none, others: List<[u8]> = [] }
+
+pub fn Cut.records(self) -> List<[u8]> {
+  claim result == @listed()
+
+  first = @first else return []
+  var all: List<[u8]> = [first]
+  all.extend(@others)
+  all
+}
+
+pub spec fn Cut.listed(self) -> [[u8]] {
+  if @first is some(first) { [first[..]] + @others } else { [] }
+}
+
 // Holds the start of a record until the chunk with its end arrives.
-pub type Splitter { format: Format, unfinished: List<u8> = [], place: Place = :field_start }
+pub type Splitter {
+  pub readonly format: Format,
+  pub readonly unfinished: List<u8> = [],
+  place: Place = :field_start,
+}
+  claim @place == place_after(@format, :field_start, @unfinished)
+  claim has_no_end(@format, :field_start, @unfinished)
 
 pub fn Splitter.new(format: Format) -> Splitter { Splitter { format } }
 
-// Passes each record that ends in this chunk to `handle`, without its line feed.
-pub fn Splitter.add<E>(edit self, chunk: [u8], handle: fn([u8]) fails E) fails E {
-  var rest = chunk
-  while @find_end(rest) is some(end) {
-    if @unfinished.is_empty() {
-      handle(rest[..end])
-    } else {
-      @unfinished.extend(rest[..end])
-      handle(@unfinished)
-      @unfinished.clear()
-    }
+pub fn Splitter.add(edit self, chunk: [u8]) -> Cut {
+  // No byte is lost, doubled or moved, wherever the chunks end.
+  claim joined(result.listed()) + @unfinished == old @unfinished + chunk
+  claim every record in result.listed() { is_one_record(@format, record) }
+  claim @format == old @format
 
+  proof reads_on(@format, :field_start, @unfinished, chunk)
+  first_end = find_end(@format, chunk, edit @place) else {
+    @unfinished.extend(chunk)
+    return Cut {}
+  }
+
+  proof reads_on(@format, :field_start, @unfinished, chunk[..first_end])
+  @unfinished.extend(chunk[..first_end])
+  first = replace(edit @unfinished, [])
+
+  var others = List<[u8]>(), rest = chunk[first_end + 1..]
+  while find_end(@format, rest, edit @place) is some(end) {
+    invariant joined([first[..]] + others) + rest == old @unfinished + chunk
+    invariant @place is :field_start
+    invariant every record in others { is_one_record(@format, record) }
+
+    others.push(rest[..end])
     rest = rest[end + 1..]
   }
 
   @unfinished.extend(rest)
+  Cut { first, others }
 }
 
 // Reads on to the line feed that ends the current record.
-fn Splitter.find_end(edit self, bytes: [u8]) -> Int? {
-  :csv(delimiter) = @format else return bytes.find('\n')
+fn find_end(format: Format, bytes: [u8], edit place: Place) -> Int? {
+  proved require format is :csv(_) or place is :field_start
+  claim if result is some(end) {
+    0 <= end < bytes.size
+      and bytes[end] == '\n'
+      and has_no_end(format, old place, bytes[..end])
+      and place_after(format, old place, bytes[..end]) is not :in_quotes
+      and place is :field_start
+  } else {
+    has_no_end(format, old place, bytes) and place == place_after(format, old place, bytes)
+  }
+
+  :csv(delimiter) = format else return bytes.find('\n')
   for at, byte in bytes {
-    if byte == '\n' and @place is not :in_quotes {
-      @place = :field_start
+    invariant place == place_after(format, old place, bytes[..at])
+    invariant has_no_end(format, old place, bytes[..at])
+
+    if byte == '\n' and place is not :in_quotes {
+      place = :field_start
       return at
     }
 
-    @place = next_place(@place, symbol_of(byte, delimiter))
+    place = next_place(place, symbol_of(byte, delimiter))
   }
 
   none
 }
 
 // Returns the last record, if no line feed followed it.
-pub fn Splitter.finish(edit self) -> List<u8>? {
+pub fn Splitter.finish(take self) -> List<u8>? {
+  claim succeeds == is_one_record(@format, @unfinished)
+  claim if succeeds {
+    result == if @unfinished.is_empty() { none } else { @unfinished }
+  }
+
   if @place is :in_quotes { fail UnclosedQuote {} }
-  if @unfinished.is_empty() { none } else { replace(edit @unfinished, []) }
+  if @unfinished.is_empty() { none } else { @unfinished }
 }

@@ -21,7 +21,10 @@ test "a carriage return at the end isn't part of a key" {
 
 fn split(input: [u8], chunk_size: Size, format: Format = :plain(',')) -> List<List<u8>> {
   var splitter = Splitter.new(format), found = List<List<u8>>()
-  for chunk in input.chunks(chunk_size) { splitter.add(chunk, record => found.push(record)) }
+  for chunk in input.chunks(chunk_size) {
+    for record in splitter.add(chunk).records() { found.push(record) }
+  }
+
   if splitter.finish() is some(last) { found.push(last) }
   found
 }
