@@ -5,7 +5,7 @@ import io
 import tasks
 import ./dealer { Dealer }
 import ./ledger { Ledger, Mistake, Role }
-import ./records { Format, Layout, Splitter }
+import ./records { Format, Layout, Splitter, is_one_record, joined }
 import ./router { ChildCount, Policy, RecordCount, Router }
 import ./shell
 
@@ -141,7 +141,28 @@ pub fn run(plan: Plan, edit input: io.Reader) -> Outcome {
   }
 }
 
+// What's left for this reader, if its file or stream holds `contents`.
+spec fn unread(input: io.Reader, contents: [u8]) -> [u8] {
+  end = min(contents.size, input.end)
+  contents[min(input.position(), end)..end]
+}
+
+spec fn with_last_line_feed(bytes: [u8]) -> [u8] {
+  if bytes.is_empty() or bytes.last() == '\n' { bytes } else { bytes + ['\n'] }
+}
+
+spec fn without_mark(bytes: [u8]) -> [u8] {
+  if bytes.starts_with(byte_order_mark) { bytes[byte_order_mark.size..] } else { bytes }
+}
+
 fn skip_byte_order_mark(edit input: io.Reader) {
+  claim input.name == old input.name
+  claim every contents: List<u8> {
+    if succeeds and io.holds(input.name, contents) {
+      unread(input, contents) == without_mark(unread(old input, contents))
+    }
+  }
+
   // Waiting for more bytes than it takes to tell would hold back a short first record.
   for size in 1..=byte_order_mark.size {
     if input.fill(size) < size or input.buffered()[size - 1] != byte_order_mark[size - 1] { return }
@@ -150,11 +171,35 @@ fn skip_byte_order_mark(edit input: io.Reader) {
   input.skip(byte_order_mark.size)
 }
 
+// The records that have been dealt so far, in order.
+spec fn dealt() -> [u8] { Job.deal.calls.flat_map(call => call.args.record + ['\n']) }
+
 fn deal_input(edit input: io.Reader, format: Format) {
+  // The records add up to the input, with a line feed at the end if it had none.
+  claim never uses files except [files.read]
+  claim every contents: List<u8> {
+    if succeeds and io.holds(input.name, contents) {
+      dealt() == with_last_line_feed(without_mark(unread(old input, contents)))
+    }
+  }
+
+  claim before Job.deal(record) { is_one_record(format, record) }
+  claim before Job.deal(_) { Job.end_input never called }
+  claim if succeeds { Job.end_input called }
+
   skip_byte_order_mark(edit input)
   var splitter = Splitter.new(format)
-  while input.next() is some(chunk) {
-    for record in splitter.add(chunk).records() { Job.deal(record) }
+  while input.fill(1) > 0 {
+    invariant input.name == old input.name and splitter.format == format
+    invariant every contents: List<u8> {
+      if io.holds(input.name, contents) {
+        dealt() + splitter.unfinished + unread(input, contents)
+          == without_mark(unread(old input, contents))
+      }
+    }
+
+    deal_all(splitter.add(input.buffered()).records())
+    input.skip(input.buffered().size)
     batch_filled.wake_all()
 
     // Reading a file never waits, so the other tasks have to be given their turn.
@@ -165,6 +210,12 @@ fn deal_input(edit input: io.Reader, format: Format) {
 
   if splitter.finish() is some(record) { Job.deal(record) }
   Job.end_input()
+}
+
+fn deal_all(records: [[u8]]) {
+  claim dealt() == joined(records)
+
+  for record in records { Job.deal(record) }
 }
 
 // Returns false if the child's input has ended, or the task was canceled.
