@@ -11,8 +11,23 @@ pub type Format =
 
 pub data Layout { format: Format, key_field: Field }
 
-// Puts a record's key in `key`. A record with too few fields has the empty key, as it would in awk.
+// A record with too few fields has the empty key, as it would in awk.
+pub spec fn Layout.key_of(self, record: [u8]) -> [u8] {
+  fields = match @format {
+    :plain(delimiter) => record.parts(delimiter)
+    :csv(delimiter) => csv_fields(record, delimiter)
+    :blanks => blanks_fields(record)
+  }
+
+  field = fields.get(@key_field - 1) else []
+  if field.last() == '\r' { field[..field.size - 1] } else { field }
+}
+
+// Puts a record's key in `key`.
 pub fn Layout.read_key(self, record: [u8], edit key: List<u8>) {
+  // The key depends on this record alone, and not on what `key` held.
+  claim key == @key_of(record)
+
   key.clear()
   match @format {
     :plain(delimiter) => key.extend(plain_field(record, delimiter, @key_field))
@@ -30,10 +45,32 @@ fn plain_field(record: [u8], delimiter: u8, wanted: Field) -> [u8] {
 
 const spaces_and_tabs = ascii_set(" \t")
 
+spec fn blanks_fields(record: [u8]) -> List<List<u8>> {
+  record.split_where(byte => byte is ' ' | '\t').filter(part => not part.is_empty())
+}
+
+proof fn first_word(record: [u8]) {
+  spec rest = record[record.skip(0, spaces_and_tabs)..]
+  claim blanks_fields(record)
+    == if rest.find_in(spaces_and_tabs) is some(end) {
+      [rest[..end]] + blanks_fields(rest[end + 1..])
+    } else if rest.is_empty() {
+      []
+    } else {
+      [rest]
+    }
+}
+
 // `words` won't do, since it also splits at form feeds and carriage returns.
 fn blanks_field(record: [u8], wanted: Field) -> [u8] {
+  claim result == (blanks_fields(record).get(wanted - 1) else [])
+
   var rest = record, field = 1
   loop {
+    invariant 1 <= field <= wanted
+    invariant blanks_fields(record).get(wanted - 1) == blanks_fields(rest).get(wanted - field)
+
+    proof first_word(rest)
     rest = rest[rest.skip(0, spaces_and_tabs)..]
     end = rest.find_in(spaces_and_tabs) else return if field == wanted { rest } else { [] }
     if field == wanted { return rest[..end] }
@@ -58,10 +95,44 @@ fn symbol_of(byte: u8, delimiter: u8) -> Symbol {
   if byte == '"' { :quote } else if byte == delimiter { :delimiter } else { :other }
 }
 
+// A field's own quotes aren't part of it, and two quotes inside them stand for one.
+spec fn csv_fields(record: [u8], delimiter: u8) -> List<List<u8>> {
+  claim result.size > 0
+
+  byte = record.last() else return [[]]
+  earlier = record[..record.size - 1]
+  fields = csv_fields(earlier, delimiter)
+  place = place_after(:csv(delimiter), :field_start, earlier)
+  if byte == '"' {
+    if place is :field_start | :in_quotes { return fields }
+  } else if byte == delimiter and place is not :in_quotes {
+    return fields + [[]]
+  }
+
+  fields.with_item_at(fields.size - 1, fields[fields.size - 1] + [byte])
+}
+
+proof fn ended_fields_stay(record: [u8], delimiter: u8, size: Int, index: Int) {
+  require 0 <= size <= record.size
+
+  spec fields = csv_fields(record[..size], delimiter)
+  claim csv_fields(record, delimiter).size >= fields.size
+  claim if 0 <= index < fields.size - 1 { csv_fields(record, delimiter)[index] == fields[index] }
+}
+
 // Adds the field without its quotes, so that "ann" and ann are one key.
 fn add_csv_field(record: [u8], delimiter: u8, wanted: Field, edit key: List<u8>) {
+  claim key == old key + (csv_fields(record, delimiter).get(wanted - 1) else [])
+
   var place = Place.field_start, field = 1
-  for byte in record {
+  for at, byte in record {
+    spec fields = csv_fields(record[..at], delimiter)
+
+    invariant place == place_after(:csv(delimiter), :field_start, record[..at])
+    invariant field == fields.size and field <= wanted
+    invariant key == old key + (fields.get(wanted - 1) else [])
+
+    proof ended_fields_stay(record, delimiter, at + 1, wanted - 1)
     next = next_place(place, symbol_of(byte, delimiter))
     is_content = next is :bare or (next is :in_quotes and place is not :field_start)
     if next is :field_start {
