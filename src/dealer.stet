@@ -11,19 +11,27 @@ pub fn Dealer.new(children: ChildCount, policy: Policy) -> Dealer {
   Dealer { router: Router.new(children, policy), batches: List.filled(children, List<u8>()) }
 }
 
+// Whether all that happened between these two is that this record was dealt to this child.
+pub spec fn is_dealt(before: Dealer, after: Dealer, key: [u8], record: [u8], child: Int) -> Bool {
+  // The record goes to exactly one child, unchanged, and behind those that came before it.
+  0 <= child < after.batches.size
+    and after.batches.size == before.batches.size
+    and after.batches[child] == before.batches[child] + record + ['\n']
+    and every other in 0..after.batches.size {
+      other == child or after.batches[other] == before.batches[other]
+    }
+    // Unless keys may be split, that child is the key's home, which never changes.
+    and after.router.routes.get(key) is some(route)
+    and route.reaches(child)
+    and (after.router.policy.may_split or child == route.home)
+    and keeps_routes(before.router, after.router)
+    and after.router.policy == before.router.policy
+    and after.router.total == before.router.total + 1
+}
+
 // Returns the child that the record was dealt to.
 pub fn Dealer.deal(edit self, key: [u8], record: [u8]) -> ignorable Size {
-  // The record goes to exactly one child, unchanged, and behind those that came before it.
-  claim result < @batches.size and @batches.size == (old @batches).size
-  claim @batches[result] == (old @batches)[result] + record + ['\n']
-  claim every other in 0..@batches.size {
-    other == result or @batches[other] == (old @batches)[other]
-  }
-
-  // Unless keys may be split, that child is the key's home, which never changes.
-  claim @router.routes.get(key) is some(route) and route.reaches(result)
-  claim @router.policy.may_split or result == @router.routes[key].home
-  claim keeps_routes(old @router, @router) and @router.policy == old @router.policy
+  claim is_dealt(old self, self, key, record, result)
 
   child = @router.route(key)
   @batches[child].extend(record)

@@ -3,7 +3,7 @@
 import exec
 import io
 import tasks
-import ./dealer { Dealer }
+import ./dealer { Dealer, is_dealt }
 import ./ledger { Ledger, Mistake, Role }
 import ./records { Format, Layout, Splitter, is_one_record, joined }
 import ./router { ChildCount, Policy, RecordCount, Router }
@@ -60,10 +60,22 @@ type State {
   // What's waiting to be written to the combiner.
   subtotals: List<u8>? = none,
 }
+  // Keys may be split only if there's a way to put them together again.
+  claim @dealer.router.policy.may_split == (@plan.combiner is not none)
+  claim @dealer.router.policy.hot_after == @plan.hot_after
+  claim @dealer.batches.size == @plan.children
+
+  // Only the very first record can be a header, and only if the plan says that there is one.
+  claim if @expects_header { @plan.has_header and @dealer.router.total == 0 }
+  claim every method except [deal, finish] { @expects_header == old @expects_header }
+
+  // Nothing else adds a record to a batch, or takes one out.
+  claim every method except [deal, take_batch, finish] { identical(@dealer, old @dealer) }
+  claim every method { @plan == old @plan }
 
 fn State.new(plan: Plan) -> State {
-  // Keys may be split only if there's a way to put them together again.
-  claim result.dealer.router.policy.may_split == (plan.combiner is not none)
+  claim result.plan == plan and result.expects_header == plan.has_header
+  claim result.dealer.batches.all(batch => batch.is_empty())
 
   policy = Policy { may_split: plan.combiner is not none, hot_after: plan.hot_after }
   dealer = Dealer.new(plan.children, policy)
@@ -71,6 +83,16 @@ fn State.new(plan: Plan) -> State {
 }
 
 fn State.deal(edit self, record: [u8]) {
+  // The header is dropped. Any other record is dealt, under its own key.
+  claim not @expects_header
+  claim if old @expects_header {
+    identical(@dealer, old @dealer)
+  } else {
+    any child in 0..@plan.children {
+      is_dealt(old @dealer, @dealer, @plan.record_layout.key_of(record), record, child)
+    }
+  }
+
   if replace(edit @expects_header, false) { return }
   @plan.record_layout.read_key(record, edit @key)
   @dealer.deal(@key, record)
@@ -88,6 +110,10 @@ fn State.has_batch(self, child: Size) -> Bool { not @dealer.batches[child].is_em
 fn State.has_news(self, child: Size) -> Bool { @has_batch(child) or @has_input_ended }
 
 fn State.take_batch(edit self, child: Size) -> List<u8> {
+  claim result == (old @dealer).batches[child]
+  claim @dealer.batches == (old @dealer).batches.with_item_at(child, [])
+  claim identical(@dealer.router, old @dealer.router)
+
   batch_taken.wake_all()
   @dealer.take_batch(child)
 }
