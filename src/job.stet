@@ -71,6 +71,9 @@ type State {
 
   // Nothing else adds a record to a batch, or takes one out.
   claim every method except [deal, take_batch, finish] { identical(@dealer, old @dealer) }
+  claim every method except [gather_subtotals, take_subtotals, finish] {
+    @subtotals == old @subtotals
+  }
   claim every method { @plan == old @plan }
 
 fn State.new(plan: Plan) -> State {
@@ -118,24 +121,30 @@ fn State.take_batch(edit self, child: Size) -> List<u8> {
   @dealer.take_batch(child)
 }
 
-// Returns false if no key was split. Each key's subtotals are adjacent, as some commands need.
+// Returns false if no key was split.
 fn State.gather_subtotals(edit self) -> Bool fails Mistake {
-  router = @dealer.router
-  var gathered = List<u8>()
-  for number in 0..router.routes.size {
-    if not router.routes.value_at(number).is_split() { continue }
-    for line in @ledger.subtotals(router, number) {
-      gathered.extend(line)
-      gathered.push('\n')
-    }
+  spec router = old @dealer.router
+  claim succeeds == @ledger.has_all_subtotals(router)
+  claim if succeeds {
+    result == any _, route in router.routes { route.is_split() }
   }
 
+  claim if succeeds and result {
+    @subtotals == @ledger.all_subtotals(router, router.routes.size)
+  }
+
+  gathered = @ledger.combiner_input(@dealer.router)
   if gathered.is_empty() { return false }
   @subtotals = gathered
   true
 }
 
-fn State.take_subtotals(edit self) -> List<u8>? { @subtotals.take() }
+// Hands them over just once.
+fn State.take_subtotals(edit self) -> List<u8>? {
+  claim result == old @subtotals and @subtotals is none
+
+  @subtotals.take()
+}
 
 fn State.file_result(edit self, role: Role, line: [u8]) fails Mistake {
   @plan.result_layout.read_key(line, edit @key)

@@ -1,5 +1,6 @@
 // Holds what the user's commands printed, and checks that it comes to one result for each key.
-import ./router { Router }
+import ./records { joined }
+import ./router { Route, Router }
 
 // One of the user's running commands.
 pub type Role = summarizer(Size) | combiner
@@ -62,6 +63,61 @@ pub fn Ledger.subtotals(self, router: Router, number: Size) -> List<[u8]> {
   }
 
   lines
+}
+
+// Whether each child that got some of a split key has printed its line for it.
+pub spec fn Ledger.has_all_subtotals(self, router: Router) -> Bool {
+  every number in 0..router.routes.size {
+    route = router.routes.value_at(number)
+    route.helpers.is_empty()
+      or every child in [route.home] + route.helpers { @summaries.has((number, child)) }
+  }
+}
+
+// The lines that were filed for one key, from its home and then from each helper.
+spec fn Ledger.lines_for(self, route: Route, number: Int) -> [[u8]] {
+  ([route.home] + route.helpers).map(child => @summaries.get((number, child)) else [])
+}
+
+// Those lines for each of the first `count` keys that was split, one key after another.
+pub spec fn Ledger.all_subtotals(self, router: Router, count: Int) -> [u8] {
+  if not 0 < count <= router.routes.size { return [] }
+  route = router.routes.value_at(count - 1)
+  earlier = @all_subtotals(router, count - 1)
+  if route.helpers.is_empty() { earlier } else { earlier + joined(@lines_for(route, count - 1)) }
+}
+
+// Each key's subtotals are adjacent, as some commands need.
+pub fn Ledger.combiner_input(self, router: Router) -> List<u8> {
+  // It has all the subtotals of every split key, and nothing else.
+  claim succeeds == @has_all_subtotals(router)
+  claim if succeeds { result == @all_subtotals(router, router.routes.size) }
+  claim if succeeds {
+    result.is_empty() == every _, route in router.routes { not route.is_split() }
+  }
+
+  var gathered = List<u8>()
+  for number in 0..router.routes.size {
+    invariant gathered == @all_subtotals(router, number)
+    invariant gathered.is_empty()
+      == every earlier in 0..number { not router.routes.value_at(earlier).is_split() }
+
+    if not router.routes.value_at(number).is_split() { continue }
+    lines = @subtotals(router, number)
+    prove lines == @lines_for(router.routes.value_at(number), number)
+    add_lines(edit gathered, lines)
+  }
+
+  gathered
+}
+
+fn add_lines(edit bytes: List<u8>, lines: [[u8]]) {
+  claim bytes == old bytes + joined(lines)
+
+  for line in lines {
+    bytes.extend(line)
+    bytes.push('\n')
+  }
 }
 
 // Files a line that the combiner printed. It may print one for each key that was split.

@@ -80,3 +80,10 @@ test "the combiner can't speak for a key that wasn't split" {
     ..,
   }
 }
+
+test "the combiner gets each split key's subtotals together, and no other line" {
+  var router = Router.new(2, Policy { may_split: true, hot_after: 2 })
+  for key in "a a a a b c c c c c c c c".words() { _ = router.route(key) }
+  ledger = filed(router, [(1, "c1"), (1, "a2"), (1, "b3"), (0, "c4"), (0, "a5")])
+  expect ledger.combiner_input(router) == "a5\na2\nc4\nc1\n".bytes
+}
