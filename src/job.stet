@@ -6,7 +6,7 @@ import tasks
 import ./dealer { Dealer, is_dealt }
 import ./ledger { Ledger, Mistake, Role }
 import ./records { Format, Layout, Splitter, is_one_record, joined }
-import ./router { ChildCount, Policy, RecordCount, Router }
+import ./router { ChildCount, Policy, RecordCount, Route, Router }
 import ./shell
 
 // Reading stops while a child has this much waiting for it, so the input is never held whole.
@@ -74,6 +74,7 @@ type State {
   claim every method except [gather_subtotals, take_subtotals, finish] {
     @subtotals == old @subtotals
   }
+  claim every method except [file_result, finish] { identical(@ledger, old @ledger) }
   claim every method { @plan == old @plan }
 
 fn State.new(plan: Plan) -> State {
@@ -146,7 +147,30 @@ fn State.take_subtotals(edit self) -> List<u8>? {
   @subtotals.take()
 }
 
+spec fn is_given(role: Role, route: Route) -> Bool {
+  match role {
+    :summarizer(child) => route.reaches(child)
+    :combiner => route.is_split()
+  }
+}
+
 fn State.file_result(edit self, role: Role, line: [u8]) fails Mistake {
+  // The line is filed under its own key and the command that printed it, and nothing else changes.
+  spec number = (old @dealer.router).routes.position((old @plan).result_layout.key_of(line))
+  claim if succeeds { number is some(own) and @ledger.line_from(role, own) == line }
+  claim every other_role: Role {
+    every other: Int {
+      (succeeds and other_role == role and other == number)
+        or @ledger.line_from(other_role, other) == (old @ledger).line_from(other_role, other)
+    }
+  }
+
+  // It's accepted just if it's that command's first for a key that it was given.
+  claim succeeds
+    == (number is some(own)
+      and is_given(role, @dealer.router.routes.value_at(own))
+      and (old @ledger).line_from(role, own) is none)
+
   @plan.result_layout.read_key(line, edit @key)
   match role {
     :summarizer(child) => @ledger.add_summary(@dealer.router, child, @key, line)
@@ -155,12 +179,24 @@ fn State.file_result(edit self, role: Role, line: [u8]) fails Mistake {
 }
 
 fn State.finish(edit self, take cpu_times: List<Duration?>) -> Outcome {
+  claim identical(result.router, old @dealer.router) and identical(result.ledger, old @ledger)
+
   ended = replace(edit self, State.new(@plan))
   Outcome { router: ended.dealer.router, ledger: ended.ledger, cpu_times }
 }
 
 // The first failure stops everything else.
 pub fn run(plan: Plan, edit input: io.Reader) -> Outcome {
+  // There's an outcome only if the whole input was dealt, and every command ended well.
+  claim if succeeds { deal_input returned _ and run_command never failed }
+
+  // The combiner is the user's combining command, and it runs once its input has been gathered.
+  claim before run_command(role, command, _, _, _) {
+    if role is :combiner {
+      command == plan.combiner and State.gather_subtotals returned true
+    }
+  }
+
   with Job = State.new(plan) {
     (_, cpu_times) = tasks.all(
       () => deal_input(edit input, plan.record_layout.format),
@@ -259,6 +295,12 @@ fn wait_for_batch(child: Size) -> Bool {
 }
 
 fn summarize(plan: Plan, child: Size) -> Duration? {
+  // One copy of the summarizer gets this child's batches, and its lines are filed as this child's.
+  claim shell.run.calls.size <= 1
+  claim before shell.run(command, _, _, _) { command == plan.summarizer }
+  claim before Job.take_batch(taken) { taken == child }
+  claim before Job.file_result(role, _) { role == :summarizer(child) }
+
   // Many commands print a line or fail when they get no input, so a child starts at its first
   // record.
   if not wait_for_batch(child) { return none }
@@ -280,6 +322,9 @@ fn run_command(
   variables: [exec.Variable],
   next_input: concurrent fn() -> List<u8>?,
 ) -> Duration? {
+  claim before Job.file_result(filed_as, line) { filed_as == role and is_one_record(format, line) }
+  claim if succeeds { shell.run returned _ }
+
   var output = Splitter.new(format)
   cpu_time = shell.run(command, variables, next_input, chunk => {
     for line in output.add(chunk).records() { Job.file_result(role, line) }

@@ -21,6 +21,14 @@ pub fn Ledger.new() -> Ledger {
   Ledger { summaries: Map(), combined: Map() }
 }
 
+// The line that this command has printed for the key with this number.
+pub spec fn Ledger.line_from(self, role: Role, number: Int) -> [u8]? {
+  match role {
+    :summarizer(child) => @summaries.get((number, child))
+    :combiner => @combined.get(number)
+  }
+}
+
 // Files a line that a child printed. It may print one for each key that it was given.
 pub fn Ledger.add_summary(edit self, router: Router, child: Size, key: [u8], line: [u8]) {
   claim succeeds

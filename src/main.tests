@@ -16,11 +16,15 @@ fn fake_shell() -> u8 {
     values.get_or_insert(key, []).push(value else "")
   }
 
-  if command == "forget" { values.swap_remove("bob") }
+  if command is "forget" | "unended" { values.swap_remove("bob") }
   if command == "invent" { values.put("zed", ["0"]) }
   for key, list in values {
     joined = list.join("+")
     Console.print(if command == "bracket" { "{key},({joined})" } else { "{key},{joined}" })
+  }
+
+  if command == "unended" {
+    io.write_stdout("bob,no line feed") catch _ { return 1 }
   }
 
   if command == "quote" { Console.print("\"") }
@@ -73,6 +77,13 @@ test "a summarizer that goes wrong leaves an error and no results" with scenario
       == refusal(1, "summarizer 1 printed a second result for the key \"ann\"")
     expect run_command("in -d, -j1 -r invent")
       == refusal(1, "summarizer 1 printed a result for the key \"zed\", which it wasn't given")
+  })
+}
+
+test "a command's last line counts without a line feed" with scenarios {
+  with_tool(() => {
+    expect run_command("in -q -d, -j1 -r unended")
+      == CommandResult { stdout: "ann,1+3\nbob,no line feed\ncy,4\n" }
   })
 }
 
