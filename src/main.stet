@@ -18,6 +18,9 @@ const bad_usage_or_file: u8 = 2
 
 const output_piece_bytes = 64 << 10
 
+// Every command is run by the one function that sees it to its end.
+claim never uses programs except [shell.run]
+
 // Spreads records among copies of a summarizer by key, and prints one result for each key.
 data Options {
   file: cli.FileOrDash?,  // the records, one on each line (default: standard input)
@@ -103,6 +106,9 @@ fn summarize(options: Options, edit input: io.Reader, write: fn([u8]) fails io.E
 }
 
 fn run(options: Options) {
+  // Nothing is printed until the job has succeeded and every key has its result.
+  claim before io.write_stdout(_) { job.run returned _ and ledger.Ledger.results returned _ }
+
   var input = open_input(options), balance = ""
   if options.out is some(file) {
     // The work is inside the save, so that a file that can't be written is noticed at the start.

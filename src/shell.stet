@@ -27,6 +27,17 @@ pub fn run<E>(
   next_input: concurrent fn() -> List<u8>?,
   handle_output: fn([u8]) fails E,
 ) -> Duration? {
+  claim if succeeds {
+    Exec.wait returned :exited(0)
+      and Exec.killed_leftovers returned false
+      and feed returned true
+      and is_used_up returned true
+  }
+
+  // A command that was started is seen to end well, or else it's stopped.
+  claim after start returned _ { Exec.wait returned :exited(0) or exec.stop called }
+  claim before exec.start(_, options) { options.group is :tree(_) }
+
   // The child gets a copy of the read end. Ours shows afterward whether it left any input in the
   // pipe, which a successful write doesn't.
   (read_end, write_end) = match Exec.pipe() {
