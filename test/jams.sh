@@ -1,0 +1,33 @@
+#!/bin/sh
+# Tries the built program, $PROGRAM, with commands that read and print far more than a pipe holds,
+# in each order. A run that jams is ended by `timeout`.
+set -eu
+
+# Each record takes 128 KB. The keys a, b and c are each the commonest in turn, so all are split.
+awk 'BEGIN {
+  for (padding = "x"; length(padding) < 100000; ) padding = padding padding
+  for (i = 0; i < 52; i++) print (i < 4 ? "a" : i < 16 ? "b" : "c") "," padding
+}' > wide
+uniq wide > expected
+sed p expected > all_subtotals
+
+check() {
+  timeout 60 "$PROGRAM" wide -q -d, -j2 --hot-after 2 -r "$1" -c "$2" > out 2> err ||
+    { echo "-r '$1' -c '$2' gave $?: $(tail -c 200 err)"; exit 1; }
+  cmp expected out
+}
+
+# The combiner prints as it reads, after it has read everything, or before it reads anything.
+for combiner in 'tee got | uniq' 'cat > got; uniq got' 'cat expected; cat > got'; do
+  rm -f got
+  check uniq "$combiner"
+  cmp all_subtotals got
+done
+
+# Both commands may print as much to standard error, and all of it is passed on.
+check 'head -c 1000000 /dev/zero >&2; uniq' 'head -c 1000000 /dev/zero >&2; uniq'
+test "$(wc -c < err)" = 3000000
+
+# A summarizer may print before it reads too, though only for a key that it has been dealt.
+sed -i '/^a/!d' wide expected
+check 'cat expected; cat > /dev/null' uniq
