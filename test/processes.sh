@@ -1,8 +1,7 @@
 #!/bin/sh
-# Tries the built program, $PROGRAM, with real commands that misbehave, and with signals.
+# Tries the built program, $PROGRAM, with real commands that misbehave.
 set -eu
-
-fail() { echo "$*"; exit 1; }
+. "$(dirname "$0")/helpers.sh"
 
 # Expects exit code 1, this message and no results.
 refused() {
@@ -12,18 +11,6 @@ refused() {
   timeout 60 "$PROGRAM" "$@" > out 2> err || code=$?
   [ "$code" = 1 ] && [ ! -s out ] && grep -qF -- "$message" err || fail "$*: $code: $(cat err)"
 }
-
-# Waits up to 30 seconds for a command to succeed.
-eventually() {
-  for _ in $(seq 300); do
-    if "$@"; then return; fi
-    sleep 0.1
-  done
-  fail "it never happened: $*"
-}
-
-# Whether the process whose id is in this file has ended. It needn't have been reaped.
-has_ended() { ! grep -qs '^State:.[^Z]' "/proc/$(cat "$1")/status"; }
 
 printf 'a\na\nb\n' > small
 seq 300000 > large
@@ -47,32 +34,3 @@ refused 'summarizer 2 failed with exit code 7' large -j2 -r '
   until [ -s sibling ]; do sleep 0.1; done
   exit 7'
 has_ended sibling && [ ! -e saw_end ] || fail "a sibling carried on"
-
-# Sends a signal to a run that's waiting for more input, and expects an exit code.
-signaled() {
-  rm -rf work
-  mkdir work work/results
-  mkfifo work/input
-  "$PROGRAM" work/input -j1 -o work/results/out -r "$3"'
-    sleep 100 & echo $! > work/pid; wait' 2> err &
-  run=$!
-  exec 3> work/input
-  echo a >&3
-  eventually test -s work/pid
-  kill "-$1" "$run"
-  code=0
-  wait "$run" || code=$?
-  exec 3>&-
-  [ "$code" = "$2" ] && [ ! -s err ] || fail "$1 gave $code: $(cat err)"
-}
-
-signaled TERM 143 'trap "touch work/cleaned; exit" TERM'
-has_ended work/pid && [ -e work/cleaned ] || fail "the child wasn't stopped gently"
-[ -z "$(ls -A work/results)" ] || fail "a file was left behind"
-
-signaled TERM 143 'trap "" TERM'
-has_ended work/pid || fail "a child that ignores SIGTERM outlived the run"
-
-signaled KILL 137 ''
-eventually has_ended work/pid
-[ ! -e work/results/out ] || fail "a killed run left results"
