@@ -34,3 +34,27 @@ refused 'summarizer 2 failed with exit code 7' large -j2 -r '
   until [ -s sibling ]; do sleep 0.1; done
   exit 7'
 has_ended sibling && [ ! -e saw_end ] || fail "a sibling carried on"
+
+# When a child can't be started, those that were are stopped gently. Each limit on descriptors
+# runs out at another step of starting one.
+for limit in $(seq 60 67); do
+  rm -f input first cleaned started.*
+  mkfifo input
+  {
+    echo 0
+    eventually test -s first
+    seq 99
+  } > input &
+  (
+    ulimit -n "$limit"
+    refused "couldn't be started: too many files are open" input -j100 -r '
+      echo $$ > pid.$$ && mv pid.$$ started.$$
+      if [ $SAMEKEY_CHILD = 1 ]; then trap "touch cleaned; exit" TERM; echo $$ > first; fi
+      sleep 100 & wait'
+  )
+  wait
+  [ -e cleaned ] || fail "with $limit descriptors, the first child wasn't stopped gently"
+  for child in started.*; do
+    has_ended "$child" || fail "with $limit descriptors, a child outlived the run"
+  done
+done
