@@ -45,7 +45,9 @@ pub fn run<E>(
     :failed(cause) => fail Trouble.not_started("{cause}")
   }
 
-  child = start(line, variables, read_end)
+  // A start that's canceled kills the child at once, though it may already have work to clean up.
+  if tasks.is_canceled() { fail Trouble.interrupted }
+  child = as_cleanup(() => start(line, variables, read_end))
   output = Exec.stream(child, :output) else panic("the output is a pipe")
   _ = tasks.all(
     () => drain(output, handle_output),

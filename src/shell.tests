@@ -35,3 +35,36 @@ test "a command that leaves input unread has failed" {
   input = "a".repeat(200_000)
   expect play(Script { steps: [:sleep(1s)] }, [input]) fails Trouble.unread_input
 }
+
+// The child is running for a second before its start returns, as it may be on a busy machine.
+type SlowStarts {}
+
+SlowStarts is Exec {
+  fn spawn(self, command: Command, options: exec.Start) -> Exec.spawn {
+    :started(child) = exec.start(command, options) else return :not_runnable
+    if tasks.sleep(1s) is :woke { :started(child) } else { :failed(:busy) }
+  }
+
+  fn find(self, _command: Command, _options: exec.Start) -> Exec.find { :found }
+  fn replace(self, _command: Command, _options: exec.Start) -> Exec.replace { :failed(:invalid) }
+
+  forward adopt_orphans, adopted, attach_to_task, control_line, defer_reaping, foreground
+  forward from_file, from_file_at_end, has_ended, inherited, killed_leftovers, line_status, modes
+  forward open_stream, open_terminal, pid, pipe, reap, reclaim_foreground, report_invalid
+  forward resize, resource_usage, sandbox_replacement, set_foreground, set_modes, signal
+  forward signal_adopted, standard_stream, stream, take_adopted, terminal_name, unreaped, wait
+  forward wait_for_any, wait_without_reaping, window_size
+}
+
+test "a command that's interrupted as it starts gets its time to clean up" {
+  Exec.register("sh", Script { steps: [:sleep(1h)], ignores_signals: true })
+  began = Clock.monotonic()
+  with Exec = SlowStarts {}, Input = Chunks {} {
+    expect tasks.limit_waits(
+      500ms,
+      () => run("total", [], () => Input.next(), _ => {}),
+    ) fails Trouble.interrupted
+  }
+
+  expect Exec.signals == [:term, :cont, :kill] and Clock.monotonic() - began >= grace
+}
