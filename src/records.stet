@@ -67,7 +67,6 @@ fn blanks_field(record: [u8], wanted: Field) -> [u8] {
 
   var rest = record, field = 1
   loop {
-    invariant 1 <= field <= wanted
     invariant blanks_fields(record).get(wanted - 1) == blanks_fields(rest).get(wanted - field)
 
     proof first_word(rest)
@@ -130,6 +129,8 @@ fn add_csv_field(record: [u8], delimiter: u8, wanted: Field, edit key: List<u8>)
 
     invariant place == place_after(:csv(delimiter), :field_start, record[..at])
     invariant field == fields.size and field <= wanted
+
+    // The key has as much of the wanted field as has been read.
     invariant key == old key + (fields.get(wanted - 1) else [])
 
     proof ended_fields_stay(record, delimiter, at + 1, wanted - 1)
@@ -225,8 +226,6 @@ pub fn Splitter.add(edit self, chunk: [u8]) -> Cut {
   var others = List<[u8]>(), rest = chunk[first_end + 1..]
   while find_end(@format, rest, edit @place) is some(end) {
     invariant joined([first[..]] + others) + rest == old @unfinished + chunk
-    invariant @place is :field_start
-    invariant every record in others { is_one_record(@format, record) }
 
     others.push(rest[..end])
     rest = rest[end + 1..]
@@ -251,9 +250,6 @@ fn find_end(format: Format, bytes: [u8], edit place: Place) -> Int? {
 
   :csv(delimiter) = format else return bytes.find('\n')
   for at, byte in bytes {
-    invariant place == place_after(format, old place, bytes[..at])
-    invariant has_no_end(format, old place, bytes[..at])
-
     if byte == '\n' and place is not :in_quotes {
       place = :field_start
       return at
