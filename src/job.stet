@@ -190,6 +190,13 @@ pub fn run(plan: Plan, edit input: io.Reader) -> Outcome {
   // There's an outcome only if the whole input was dealt, and every command ended well.
   claim if succeeds { deal_input returned _ and run_command never failed }
 
+  // Nothing goes around the functions that have the claims on these calls.
+  claim never uses Job.deal except [deal_input]
+  claim never uses Job.take_batch except [summarize]
+  claim never uses Job.file_result except [run_command]
+  claim never uses shell.run except [run_command]
+  claim before deal_input(_, format) { format == plan.record_layout.format }
+
   // The combiner is the user's combining command, and it runs once its input has been gathered.
   claim before run_command(role, command, _, _, _) {
     if role is :combiner {
@@ -300,6 +307,11 @@ fn summarize(plan: Plan, child: Size) -> Duration? {
   claim before shell.run(command, _, _, _) { command == plan.summarizer }
   claim before Job.take_batch(taken) { taken == child }
   claim before Job.file_result(role, _) { role == :summarizer(child) }
+
+  // It's left out only if no batch came for it.
+  claim if succeeds {
+    shell.run returned _ or (wait_for_batch returned false and not wait_for_batch returned true)
+  }
 
   // Many commands print a line or fail when they get no input, so a child starts at its first
   // record.

@@ -108,6 +108,7 @@ fn summarize(options: Options, edit input: io.Reader, write: fn([u8]) fails io.E
 fn run(options: Options) {
   // Nothing is printed until the job has succeeded and every key has its result.
   claim before io.write_stdout(_) { job.run returned _ and ledger.Ledger.results returned _ }
+  claim never uses Stdout except [io.write_stdout, io.save_or_print]
 
   var input = open_input(options), balance = ""
   if options.out is some(file) {

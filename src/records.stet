@@ -111,6 +111,21 @@ spec fn csv_fields(record: [u8], delimiter: u8) -> List<List<u8>> {
   fields.with_item_at(fields.size - 1, fields[fields.size - 1] + [byte])
 }
 
+// The code and its claims both use `next_place`, so this says something of it that they don't:
+// with no quotes in it, CSV is cut at every line feed and every delimiter.
+pub proof fn unquoted_csv_is_plain(bytes: [u8], delimiter: u8) {
+  require not bytes.has('"')
+  claim is_one_record(:csv(delimiter), bytes) == not bytes.has('\n')
+  claim csv_fields(bytes, delimiter).size == bytes.count_of(delimiter) + 1
+  claim csv_fields(bytes, delimiter).join([delimiter]) == bytes
+
+  if bytes.size > 0 {
+    unquoted_csv_is_plain(bytes[..bytes.size - 1], delimiter)
+    count_of_last(bytes, delimiter)
+    prove place_after(:csv(delimiter), :field_start, bytes[..bytes.size - 1]) is not :in_quotes
+  }
+}
+
 proof fn ended_fields_stay(record: [u8], delimiter: u8, size: Int, index: Int) {
   require 0 <= size <= record.size
 

@@ -24,6 +24,9 @@ for combiner in 'tee got | uniq' 'cat > got; uniq got' 'cat expected; cat > got'
   cmp all_subtotals got
 done
 
+# A summarizer may also print only after it has read everything.
+check 'tac | uniq' uniq
+
 # Both commands may print as much to standard error, and all of it is passed on.
 check 'head -c 1000000 /dev/zero >&2; uniq' 'head -c 1000000 /dev/zero >&2; uniq'
 test "$(wc -c < err)" = 3000000
