@@ -69,7 +69,7 @@ type State {
   claim if @expects_header { @plan.has_header and @dealer.router.total == 0 }
   claim every method except [deal, finish] { @expects_header == old @expects_header }
 
-  // Nothing else adds a record to a batch, or takes one out.
+  // Only the methods named here touch the records, the subtotals and the results.
   claim every method except [deal, take_batch, finish] { identical(@dealer, old @dealer) }
   claim every method except [gather_subtotals, take_subtotals, finish] {
     @subtotals == old @subtotals

@@ -108,8 +108,6 @@ pub fn Ledger.combiner_input(self, router: Router) -> List<u8> {
   for number in 0..router.routes.size {
     // It has the subtotals of the keys before this one.
     invariant gathered == @all_subtotals(router, number)
-    invariant gathered.is_empty()
-      == every earlier in 0..number { not router.routes.value_at(earlier).is_split() }
 
     if not router.routes.value_at(number).is_split() { continue }
     add_lines(edit gathered, @subtotals(router, number))

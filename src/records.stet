@@ -240,6 +240,7 @@ pub fn Splitter.add(edit self, chunk: [u8]) -> Cut {
 
   var others = List<[u8]>(), rest = chunk[first_end + 1..]
   while find_end(@format, rest, edit @place) is some(end) {
+    // What has been cut off and what remains make up the whole.
     invariant joined([first[..]] + others) + rest == old @unfinished + chunk
 
     others.push(rest[..end])
