@@ -3,6 +3,7 @@
 ## Open questions about the spec
 - **Is a key without a result a mistake?** The spec says "one result per key", so it is: a summarizer that leaves a key out, or prints it twice, fails the run. A filter, such as "only totals over 100", has to come after this program. Inside a summarizer it would drop subtotals of a split key without a trace.
 - **How common is "overwhelmingly common"?** The spec gives no number. README.md has the rule that was chosen.
+- **Should commands be cut off from the terminal?** One that reads it is meant to fail the run, but that's missed when the read doesn't stop its shell (see the end of README.md). Catching those would take a session for each command, which the toolchain's process trees don't offer.
 
 ## Rules that must always hold
 1. Each of my records goes to exactly one summarizer, unchanged.
@@ -15,6 +16,7 @@
 
 ## Other rules
 - Keys are compared byte for byte, after CSV quotes and a final carriage return are removed. Case and spaces count.
+- Only spaces and tabs are `blanks`, and those at the start of a record don't make a field.
 - A blank line, or a record with too few fields, is a record with the empty key.
 - A last record with no line feed gets one. A byte-order mark at the start of the input is dropped.
 - With `--csv`, a quote is special only in a field that begins with one, and one that's never closed fails the run. Fields that are separated by `blanks` are never quoted.

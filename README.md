@@ -59,15 +59,26 @@ The input is streamed, but every key and its result stay in memory, at about 170
 
 ## What's proved, and what's tested
 
+The numbers are those of the rules in NOTES.md.
+
 Proved, for every input:
 
-- Dealing a record adds it, unchanged, to the end of exactly one child's queue. Taking a queue's contents empties it.
-- A run without a combiner is set up not to split keys. Then none is ever split, and each record is dealt to the child that got its key's first.
-- A key is first split only when it's hot, and some other child has then had fewer records.
-- A line is accepted only from a child that was dealt some of that key, or from the combiner if the key was split, and only once from each.
-- The subtotals that are gathered for a key are one line from each child that was dealt some of it. If one is missing, gathering them fails.
-- The list of results has one line for each key: the combiner's if the key was split, and otherwise its one child's. If one is missing, there's no list.
+- **Reading (1).** The records that are passed on to be dealt add up to the input, byte for byte and in order, apart from a byte-order mark and a missing last line feed. None is a part of a record, or several. This supposes that the input doesn't change while it's read.
+- **Keys (2).** A record's key is its chosen field, less a final carriage return, in all three formats. It depends on nothing but that record.
+- **Dealing (1, 2).** Only the first record is ever dropped, and only if the run has a header. Each other one is added, unchanged, to the end of exactly one child's queue. Taking a queue's contents empties it, and a child's task takes only from its own.
+- **Splitting (2, 3).** Without a combiner no key is ever split, and each record is dealt to the child that got its key's first. A key is first split only when it's hot, and some other child has then had fewer records.
+- **Filing (4, 5).** A line is filed under its own key and the command that printed it. It's accepted just if it's that command's first for the key, and the command is a child that was dealt some of the key, or is the combiner and the key was split.
+- **Combining (4).** What's gathered for the combiner is one line from each child that was dealt some of each split key, with each key's lines together, and nothing else. If one is missing, gathering fails.
+- **Results (4, 5).** The list of results has one line for each key: the combiner's if the key was split, and otherwise its one child's. If one is missing, there's no list. Without `--out`, nothing is printed until there is one, the whole input has been dealt, and every command that ran has exited with 0.
+- **Stopping (7).** One function runs all the commands. It starts each as a tree of processes, and tells the system to stop any that it hasn't seen exit with 0.
 
-Only tested, against a model, in simulations and with real processes: cutting the input into records and finding their keys; moving the queues, subtotals and results through the pipes and out; that nothing jams; the report; and that no command outlives the run.
+The proofs stop at the options, the pipes and the output. These are only tested:
+
+- **Against a model, on drawn inputs and in simulations:** turning the options into a plan; starting one task for each child; moving the queues, subtotals and printed lines through the pipes; writing out the results; and that `--out` is all or nothing. The report has fixed examples.
+- **Against another CSV writer:** where a CSV quote opens and closes. The code and its claims share that table, so on its own it's proved right only for CSV with no quotes.
+- **With real processes (6):** that nothing jams when a summarizer or the combiner prints more than a pipe holds, before, while or after it reads.
+- **With real processes (7):** that no command outlives the run, after a failure, a child that can't be started, a read of the terminal, or SIGINT, SIGTERM, SIGHUP or SIGKILL while either kind of command runs.
 
 Checked on every run: that your commands exit with 0, leave no input in their pipe and leave no process running. Nothing can check that their arithmetic is right.
+
+A read of the terminal is noticed by its stopping the command's shell. If the shell traps SIGTTIN, or the reader has a process group of its own, as under `timeout`, only the reader stops, and the run waits for the command or for Ctrl-C.
