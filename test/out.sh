@@ -1,12 +1,48 @@
 #!/bin/sh
-# Checks that the built program, $PROGRAM, never saves its results over its input.
+# Checks that the built program, $PROGRAM, never saves its results over its input, however the
+# input is given and whatever --out calls it.
 set -eu
 . "$(dirname "$0")/helpers.sh"
 
 printf 'name\nann\nann\n' > records
 cp records original
+ln -s records link
+ln records twin
 
-# The script has read the header itself.
-code=0
-{ read -r _; "$PROGRAM" -q -r uniq -o records 2> err || code=$?; } < records
-[ "$code" = 2 ] && cmp original records || fail "it gave $code: $(cat err)"
+samekey() { "$PROGRAM" -q -r uniq "$@"; }
+
+by_name() { samekey records "$@"; }
+by_link() { samekey link "$@"; }
+by_descriptor() { samekey /dev/fd/3 "$@" 3< records; }
+by_device() { samekey /dev/stdin "$@" < records; }
+by_dash() { samekey - "$@" < records; }
+redirected() { samekey "$@" < records; }
+after_header() { { read -r _; samekey "$@"; } < records; }
+after_all() { { cat > /dev/null; samekey "$@"; } < records; }
+also_for_writing() { samekey "$@" <> records; }
+
+for way in by_name by_link by_descriptor by_device by_dash redirected after_header after_all \
+  also_for_writing
+do
+  for out in records "$PWD/records" link twin; do
+    code=0
+    "$way" -o "$out" 2> err || code=$?
+    cmp original records && cmp original twin || fail "$way, -o $out: the input was changed"
+    [ "$code" = 2 ] && grep -qF -- '--out is the input' err ||
+      fail "$way, -o $out: it gave $code: $(cat err)"
+  done
+
+  # Any other file may be replaced, even one with the same contents.
+  cp original other
+  "$way" > printed
+  "$way" -o other
+  cmp printed other
+done
+
+# So it may when the input has no name, and a device may be both the input and --out.
+cat records | samekey -o other
+test "$(paste -sd ' ' other)" = 'name ann'
+cp original removed
+{ rm removed; read -r _; samekey -o other; } < removed
+test "$(cat other)" = ann
+samekey -o /dev/null < /dev/null
