@@ -77,17 +77,16 @@ fn Options.plan(self) -> Plan {
 
 // Refuses an input that the results would replace.
 fn open_input(options: Options) -> io.Reader {
-  if options.file?.path() is some(path) {
-    if options.out is some(out) and io.is_same_file(path, out.path()) { fail OutIsInput {} }
-    return io.reader(path)
-  }
+  file = options.file?.path()
+  if options.out is some(out) and is_input(out.path(), file) { fail OutIsInput {} }
+  io.reader_or_stdin(file)
+}
 
-  redirected = io.open_stdin() else return io.stdin()
-  if options.out is some(out) and io.stat(out.path()) is some(existing) {
-    if existing.is_same_file(redirected.stat()) { fail OutIsInput {} }
-  }
-
-  redirected.into_reader()
+// `io.open_stdin` won't do, since it doesn't see a file that's been read from, or can be written.
+fn is_input(out: Path, file: Path?) -> Bool {
+  if file is some(path) { return io.is_same_file(path, out) }
+  redirected = io.stat("/dev/stdin") else return false
+  redirected.kind is :file and io.stat(out) is some(existing) and existing.is_same_file(redirected)
 }
 
 // Writes nothing until every result has been checked. Returns the report.
