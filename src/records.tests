@@ -100,6 +100,12 @@ test "a CSV key is the same with or without quotes" {
   expect key(`5" disk,1`, 1, :csv(',')) == `5" disk`
 }
 
+test "a carriage return inside CSV quotes is part of the key, in any column" {
+  expect key("\"ann\r\",1\r", 1, :csv(',')) == "ann\r"
+  expect key("1,\"ann\r\"\r", 2, :csv(',')) == "ann\r"
+  expect key("1,\"ann\r\"", 2, :csv(',')) == "ann\r"
+}
+
 test "a quote in the middle of a field doesn't swallow the next record" {
   expect split("5\" disk,1\n3\" disk,2\n", 99, :csv(',')).size == 2
 }
