@@ -116,14 +116,15 @@ test "a quote that's never closed is refused" {
 
 fn text_of(pieces: [Piece]) -> Text { pieces.map(piece => piece.text).join("") }
 
-test "CSV from another writer gives back its rows and their keys" (
+test "CSV from another writer gives back its rows, and any of their cells as the key" (
   rows: List<(List<Piece>, List<Piece>)>,
   size: ChunkSize,
+  line_ending: csv.LineEnding,
 ) {
-  var writer = csv.Writer.for_programs(',')
-  for (first, second) in rows { writer.write_row([text_of(first), text_of(second) + "."]) }
+  cells = rows.map(((first, second)) => (text_of(first), text_of(second)))
+  var writer = csv.Writer.for_programs(',', line_ending)
+  for (first, second) in cells { writer.write_row([first, second]) }
 
-  found = split(writer.take_text(), size, :csv(','))
-  expect found.map(record => key(record.utf8_lossy(), 2, :csv(',')))
-    == rows.map(((_, second)) => text_of(second) + ".")
+  found = split(writer.take_text(), size, :csv(',')).map(record => record.utf8_lossy())
+  expect found.map(record => (key(record, 1, :csv(',')), key(record, 2, :csv(',')))) == cells
 }
