@@ -15,7 +15,7 @@
 7. When the run is over, however it ended, none of my commands is still running.
 
 ## Other rules
-- Keys are compared byte for byte, after CSV quotes and a final carriage return are removed. Case and spaces count.
+- Keys are compared byte for byte, after a final carriage return and then CSV quotes are removed. So a carriage return inside quotes stays. Case and spaces count.
 - Only spaces and tabs are `blanks`, and those at the start of a record don't make a field.
 - A blank line, or a record with too few fields, is a record with the empty key.
 - A last record with no line feed gets one. A byte-order mark at the start of the input is dropped.

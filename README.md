@@ -64,7 +64,7 @@ The numbers are those of the rules in NOTES.md.
 Proved, for every input:
 
 - **Reading (1).** The records that are passed on to be dealt add up to the input, byte for byte and in order, apart from a byte-order mark and a missing last line feed. None is a part of a record, or several. This supposes that the input doesn't change while it's read.
-- **Keys (2).** A record's key is its chosen field, less a final carriage return, in all three formats. It depends on nothing but that record.
+- **Keys (2).** A record's key is its chosen field, less a final carriage return and then any CSV quotes, in all three formats. It depends on nothing but that record.
 - **Dealing (1, 2).** Only the first record is ever dropped, and only if the run has a header. Each other one is added, unchanged, to the end of exactly one child's queue. Taking a queue's contents empties it, and a child's task takes only from its own.
 - **Splitting (2, 3).** Without a combiner no key is ever split, and each record is dealt to the child that got its key's first. A key is first split only when it's hot, and some other child has then had fewer records.
 - **Filing (4, 5).** A line is filed under its own key and the command that printed it. It's accepted just if it's that command's first for the key, and the command is a child that was dealt some of the key, or is the combiner and the key was split.

@@ -20,7 +20,8 @@ pub spec fn Layout.key_of(self, record: [u8]) -> [u8] {
   }
 
   field = fields.get(@key_field - 1) else []
-  if field.last() == '\r' { field[..field.size - 1] } else { field }
+  written = if field.last() == '\r' { field[..field.size - 1] } else { field }
+  if @format is :csv(delimiter) { unquoted(written, delimiter) } else { written }
 }
 
 // Puts a record's key in `key`.
@@ -28,15 +29,20 @@ pub fn Layout.read_key(self, record: [u8], edit key: List<u8>) {
   // The key depends on this record alone, and not on what `key` held.
   claim key == @key_of(record)
 
-  key.clear()
-  match @format {
-    :plain(delimiter) => key.extend(plain_field(record, delimiter, @key_field))
-    :csv(delimiter) => add_csv_field(record, delimiter, @key_field, edit key)
-    :blanks => key.extend(blanks_field(record, @key_field))
+  field = match @format {
+    :plain(delimiter) => plain_field(record, delimiter, @key_field)
+    :csv(delimiter) => csv_field(record, delimiter, @key_field)
+    :blanks => blanks_field(record, @key_field)
   }
 
   // A command may keep the CR of a CR LF or drop it, so it can't be what tells two keys apart.
-  if key.last() == '\r' { _ = key.pop() }
+  // One inside quotes is no line ending, and stays, since the quotes are still on.
+  written = field.strip_suffix("\r") else field
+  key.clear()
+  match @format {
+    :csv(delimiter) => add_unquoted(written, delimiter, edit key)
+    :plain(_) | :blanks => key.extend(written)
+  }
 }
 
 fn plain_field(record: [u8], delimiter: u8, wanted: Field) -> [u8] {
@@ -94,7 +100,7 @@ fn symbol_of(byte: u8, delimiter: u8) -> Symbol {
   if byte == '"' { :quote } else if byte == delimiter { :delimiter } else { :other }
 }
 
-// A field's own quotes aren't part of it, and two quotes inside them stand for one.
+// The fields as they're written, with their quotes.
 spec fn csv_fields(record: [u8], delimiter: u8) -> List<List<u8>> {
   claim result.size > 0
 
@@ -102,13 +108,17 @@ spec fn csv_fields(record: [u8], delimiter: u8) -> List<List<u8>> {
   earlier = record[..record.size - 1]
   fields = csv_fields(earlier, delimiter)
   place = place_after(:csv(delimiter), :field_start, earlier)
-  if byte == '"' {
-    if place is :field_start | :in_quotes { return fields }
-  } else if byte == delimiter and place is not :in_quotes {
-    return fields + [[]]
-  }
-
+  if byte == delimiter and byte != '"' and place is not :in_quotes { return fields + [[]] }
   fields.with_item_at(fields.size - 1, fields[fields.size - 1] + [byte])
+}
+
+// A field's own quotes aren't part of it, and two quotes inside them stand for one.
+spec fn unquoted(field: [u8], delimiter: u8) -> [u8] {
+  byte = field.last() else return []
+  earlier = field[..field.size - 1]
+  place = place_after(:csv(delimiter), :field_start, earlier)
+  if byte == '"' and place is :field_start | :in_quotes { return unquoted(earlier, delimiter) }
+  unquoted(earlier, delimiter) + [byte]
 }
 
 // The code and its claims both use `next_place`, so this says something of it that they don't:
@@ -118,6 +128,7 @@ pub proof fn unquoted_csv_is_plain(bytes: [u8], delimiter: u8) {
   claim is_one_record(:csv(delimiter), bytes) == not bytes.has('\n')
   claim csv_fields(bytes, delimiter).size == bytes.count_of(delimiter) + 1
   claim csv_fields(bytes, delimiter).join([delimiter]) == bytes
+  claim unquoted(bytes, delimiter) == bytes
 
   if bytes.size > 0 {
     unquoted_csv_is_plain(bytes[..bytes.size - 1], delimiter)
@@ -134,31 +145,46 @@ proof fn ended_fields_stay(record: [u8], delimiter: u8, size: Int, index: Int) {
   claim if 0 <= index < fields.size - 1 { csv_fields(record, delimiter)[index] == fields[index] }
 }
 
-// Adds the field without its quotes, so that "ann" and ann are one key.
-fn add_csv_field(record: [u8], delimiter: u8, wanted: Field, edit key: List<u8>) {
-  claim key == old key + (csv_fields(record, delimiter).get(wanted - 1) else [])
+fn csv_field(record: [u8], delimiter: u8, wanted: Field) -> [u8] {
+  claim result == (csv_fields(record, delimiter).get(wanted - 1) else [])
 
-  var place = Place.field_start, field = 1
+  var place = Place.field_start, field = 1, start = 0
   for at, byte in record {
     spec fields = csv_fields(record[..at], delimiter)
 
     invariant place == place_after(:csv(delimiter), :field_start, record[..at])
     invariant field == fields.size and field <= wanted
-
-    // The key has as much of the wanted field as has been read.
-    invariant key == old key + (fields.get(wanted - 1) else [])
+    invariant 0 <= start <= at and fields[field - 1] == record[start..at]
 
     proof ended_fields_stay(record, delimiter, at + 1, wanted - 1)
-    next = next_place(place, symbol_of(byte, delimiter))
-    is_content = next is :bare or (next is :in_quotes and place is not :field_start)
-    if next is :field_start {
-      if field == wanted { return }
+    place = next_place(place, symbol_of(byte, delimiter))
+    if place is :field_start {
+      if field == wanted { return record[start..at] }
       field += 1
-    } else if field == wanted and is_content {
-      key.push(byte)
+      start = at + 1
     }
+  }
 
-    place = next
+  if field == wanted { record[start..] } else { [] }
+}
+
+// Adds the field without its quotes, so that "ann" and ann are one key.
+fn add_unquoted(field: [u8], delimiter: u8, edit key: List<u8>) {
+  claim key == old key + unquoted(field, delimiter)
+
+  if not field.has('"') {
+    proof unquoted_csv_is_plain(field, delimiter)
+    key.extend(field)
+    return
+  }
+
+  var place = Place.field_start
+  for at, byte in field {
+    invariant place == place_after(:csv(delimiter), :field_start, field[..at])
+    invariant key == old key + unquoted(field[..at], delimiter)
+
+    if byte != '"' or place is :bare | :after_quote { key.push(byte) }
+    place = next_place(place, symbol_of(byte, delimiter))
   }
 }
 
