@@ -2,6 +2,7 @@
 # Sends signals to the built program, $PROGRAM, while a summarizer or the combiner is running.
 set -eu
 . "$(dirname "$0")/helpers.sh"
+ulimit -c 0
 
 # Takes the command that's to be running, a signal, the exit code to expect, and a line for the
 # command to begin with. The command prints a good result, and then waits for two processes of its
@@ -75,6 +76,7 @@ for role in summarizer combiner; do
   done
   side_by_side signaled "$role" KILL 137 ''
 done
+side_by_side gently summarizer QUIT 131
 
 outcome=0
 for case in $cases; do wait "$case" || outcome=1; done
