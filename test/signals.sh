@@ -68,15 +68,17 @@ firmly() {
 cases=
 side_by_side() { "$@" & cases="$cases $!"; }
 
+# These are all the signals by which a terminal, a user or a limit asks a program to stop.
 for role in summarizer combiner; do
   for how in gently firmly; do
     side_by_side "$how" "$role" HUP 129
     side_by_side "$how" "$role" INT 130
+    side_by_side "$how" "$role" QUIT 131
     side_by_side "$how" "$role" TERM 143
+    side_by_side "$how" "$role" XCPU 152
   done
   side_by_side signaled "$role" KILL 137 ''
 done
-side_by_side gently summarizer QUIT 131
 
 outcome=0
 for case in $cases; do wait "$case" || outcome=1; done
