@@ -22,6 +22,6 @@
 - With `--csv`, a quote is special only in a field that begins with one, and one that's never closed fails the run. Fields that are separated by `blanks` are never quoted.
 - New keys go to the children in turn, so the same input and options always give the same routing.
 - A child starts at its first record. With fewer keys than children, some may never start.
-- At the first failure, or at SIGINT, SIGTERM or SIGHUP, the commands get SIGTERM, and SIGKILL two seconds later. If this program is killed, so are they.
+- At the first failure, or at SIGHUP, SIGINT, SIGQUIT, SIGTERM or SIGXCPU, the commands get SIGTERM, and SIGKILL two seconds later. If this program is killed, so are they.
 - A command fails the run if a process of its own outlasts its shell by a second, or if it reads from the terminal. What it writes to standard error is passed through.
 - `--out` can't be the input. If the reader of standard output goes away, the exit code is 141, with no message.

@@ -77,7 +77,7 @@ The proofs stop at the options, the pipes and the output. These are only tested:
 - **Against a model, on drawn inputs and in simulations:** turning the options into a plan; starting one task for each child; moving the queues, subtotals and printed lines through the pipes; writing out the results; and that `--out` is all or nothing. The report has fixed examples.
 - **Against another CSV writer:** where a CSV quote opens and closes. The code and its claims share that table, so on its own it's proved right only for CSV with no quotes.
 - **With real processes (6):** that nothing jams when a summarizer or the combiner prints more than a pipe holds, before, while or after it reads.
-- **With real processes (7):** that no command outlives the run, after a failure, a child that can't be started, a read of the terminal, or SIGINT, SIGTERM, SIGHUP or SIGKILL while either kind of command runs.
+- **With real processes (7):** that no command outlives the run, after a failure, a child that can't be started, a read of the terminal, or SIGHUP, SIGINT, SIGQUIT, SIGTERM, SIGXCPU or SIGKILL while either kind of command runs.
 
 Checked on every run: that your commands exit with 0, leave no input in their pipe and leave no process running. Nothing can check that their arithmetic is right.
 

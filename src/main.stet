@@ -18,6 +18,8 @@ const bad_usage_or_file: u8 = 2
 
 const output_piece_bytes = 64 << 10
 
+const stop_signals: List<unix.SignalKind> = [:hup, :int, :quit, :term, :xcpu]
+
 // Every command is run by the one function that sees it to its end.
 claim never uses programs except [shell.run]
 
@@ -149,7 +151,7 @@ fn run_for_exit_code(options: Options) -> u8 {
 fn main() -> u8 {
   options = cli.read<Options>("samekey") catch e { return cli.report(e) }
   (exit_code, received) =
-    sockets.until_signal([:int, :term, :hup], shell.grace + 3s, () => run_for_exit_code(options))
+    sockets.until_signal(stop_signals, shell.grace + 3s, () => run_for_exit_code(options))
 
   // Shells expect a program to end by the signal that it received.
   if received is some(signal) { Signals.exit_with_signal(signal) }
