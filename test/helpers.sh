@@ -13,3 +13,13 @@ eventually() {
 
 # Whether the process whose id is in this file has ended. It needn't have been reaped.
 has_ended() { [ -s "$1" ] && ! grep -qs '^State:.[^Z]' "/proc/$(cat "$1")/status"; }
+
+# Starts a case in the background. `wait_for_cases` fails if any of them does.
+cases=
+side_by_side() { "$@" & cases="$cases $!"; }
+
+wait_for_cases() {
+  outcome=0
+  for case in $cases; do wait "$case" || outcome=1; done
+  return "$outcome"
+}

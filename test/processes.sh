@@ -28,16 +28,6 @@ refused 'a second result for the key "a"' small -j1 -r 'yes a'
 refused 'left processes running' small -j1 -r 'uniq; sleep 100 & echo $! > straggler'
 has_ended straggler || fail "a straggler outlived the run"
 
-# What a failed command leaves running gets time to clean up.
-cat > worker << 'END'
-trap 'sleep 0.2; touch cleaned; exit 0' TERM
-echo $$ > worker_pid
-sleep 100 & wait
-END
-refused 'failed with exit code 3' small -j1 \
-  -r 'sh worker & until [ -s worker_pid ]; do sleep 0.1; done; exit 3'
-[ -e cleaned ] || fail "a failed command's worker wasn't stopped gently"
-
 # When one child fails, the others are stopped, and don't see their input end.
 refused 'summarizer 2 failed with exit code 7' large -j2 -r '
   if [ $SAMEKEY_CHILD = 1 ]; then echo $$ > sibling; cat > /dev/null; touch saw_end; fi

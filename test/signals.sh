@@ -64,11 +64,8 @@ firmly() {
   [ "$took_ms" -ge 1900 ] || fail "$name: the command was killed after $took_ms ms"
 }
 
-# Many cases sit out the two seconds, so they run side by side.
-cases=
-side_by_side() { "$@" & cases="$cases $!"; }
-
-# These are all the signals by which a terminal, a user or a limit asks a program to stop.
+# These are all the signals by which a terminal, a user or a limit asks a program to stop. Many
+# cases sit out the two seconds, so they run side by side.
 for role in summarizer combiner; do
   for how in gently firmly; do
     side_by_side "$how" "$role" HUP 129
@@ -80,6 +77,4 @@ for role in summarizer combiner; do
   side_by_side signaled "$role" KILL 137 ''
 done
 
-outcome=0
-for case in $cases; do wait "$case" || outcome=1; done
-exit "$outcome"
+wait_for_cases
