@@ -23,5 +23,5 @@
 - New keys go to the children in turn, so the same input and options always give the same routing.
 - A child starts at its first record. With fewer keys than children, some may never start.
 - At the first failure, or at SIGHUP, SIGINT, SIGQUIT, SIGTERM or SIGXCPU, the commands get SIGTERM, and SIGKILL two seconds later. If this program is killed, so are they.
-- A command fails the run if a process of its own outlasts its shell by a second, or if it reads from the terminal. What it writes to standard error is passed through.
+- A command fails the run if a process of its own outlasts its shell by a second, and that process is then stopped in the same way. It also fails the run if it reads from the terminal. What it writes to standard error is passed through.
 - `--out` can't be the input. If the reader of standard output goes away, the exit code is 141, with no message.

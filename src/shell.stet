@@ -75,6 +75,8 @@ fn start(line: Str, variables: [exec.Variable], input: net.Conn) -> exec.Child {
     env: variables,
     // A tree takes in all that the command starts, and ends even if this program is killed.
     group: :tree(straggling_time),
+    // `exec.stop` comes too late for what outlasts the shell, so the tree gives that its time.
+    ends_group: :after(grace),
   }
 
   match exec.start(exec.any_program("sh", ["-c", line]), options) {
