@@ -2,8 +2,10 @@
 
 ## Open questions about the spec
 - **Is a key without a result a mistake?** The spec says "one result per key", so it is: a summarizer that leaves a key out, or prints it twice, fails the run. A filter, such as "only totals over 100", has to come after this program. Inside a summarizer it would drop subtotals of a split key without a trace.
-- **How common is "overwhelmingly common"?** The spec gives no number. README.md has the rule that was chosen.
-- **Should commands be cut off from the terminal?** One that reads it is meant to fail the run, but that's missed when the read doesn't stop its shell (see the end of README.md). Catching those would take a session for each command, which the toolchain's process trees don't offer.
+- **Should a failure early in a pipeline fail the run?** It doesn't, since `sh` reports only the last stage. If the first stage of `parse | total` dies after taking in the last of its input, and every key still gets a line, the totals are too low and the run exits with 0. Running commands with `pipefail` would catch that, but not every `sh` has it, and it also fails a pipeline whose `grep` finds nothing.
+- **How common is "overwhelmingly common"?** The spec gives no number. README.md has the rule that was chosen. It goes by the records so far, so a sorted file of 1,000 equally common keys has its first few split. A sum is still right, but those keys lose their order. Judging by the whole file would take a second pass.
+- **Should commands be cut off from the terminal?** One that reads it is meant to fail the run, but the run waits instead when the read doesn't stop its shell (see the end of README.md). And under `stty tostop`, a mere warning on standard error fails the run. Starting each command through `setsid` should end both. But the program would then need that tool, and a command that can't open the terminal might carry on without it.
+- **Should commands get the caller's other descriptors?** They get only the standard three, so `3> log` or `3< rates` on the command line doesn't reach them. If they got the rest, the copies would compete for anything that can be read only once.
 
 ## Rules that must always hold
 1. Each of my records goes to exactly one summarizer, unchanged.
@@ -22,6 +24,7 @@
 - With `--csv`, a quote is special only in a field that begins with one, and one that's never closed fails the run. Fields that are separated by `blanks` are never quoted.
 - New keys go to the children in turn, so the same input and options always give the same routing.
 - A child starts at its first record. With fewer keys than children, some may never start.
-- At the first failure, or at SIGHUP, SIGINT, SIGQUIT, SIGTERM or SIGXCPU, the commands get SIGTERM, and SIGKILL two seconds later. If this program is killed, so are they.
+- At the first failure, or at SIGHUP, SIGINT, SIGQUIT, SIGTERM or SIGXCPU, the commands get SIGTERM, and SIGKILL two seconds later. A command that failed is stopped first, and then the others. If this program is killed, so are they, and `--out`'s hidden temporary file stays.
 - A command fails the run if a process of its own outlasts its shell by a second, and that process is then stopped in the same way. It also fails the run if it reads from the terminal. What it writes to standard error is passed through.
-- `--out` can't be the input. If the reader of standard output goes away, the exit code is 141, with no message.
+- A file is read up to the size that it had at the start. If it gets shorter, the run fails.
+- `--out` can't be the input, though that can't be seen through a pipe. If the reader of standard output goes away, the exit code is 141, with no message.

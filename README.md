@@ -48,9 +48,9 @@ It exits with 1 if one of your commands fails or prints the wrong keys, and with
 
 ## Your commands
 
-Both are run by `sh -c`, and must read all of their input and exit with 0.
+Both are run by `sh -c`, and must read all of their input and exit with 0. A pipeline's exit code is that of its last stage, so an earlier stage can fail unnoticed and leave the totals too low. To catch that, run it by `bash -o pipefail -c '...'`.
 
-- **The summarizer** reads records, and prints exactly one line for each key that it got, with the key spelled as it was. `$SAMEKEY_CHILD` is its number, from 1.
+- **The summarizer** reads records, and prints exactly one line for each key that it got, with the key spelled as it was. `$SAMEKEY_CHILD` is its number, from 1. The copies mustn't wait for each other, as for a lock, since one that stops reading holds up the input of all.
 - **The combiner** runs once, at the end, if any key was split. It reads the summarizers' lines for those keys, with each key's lines together, and prints exactly one line for each key, laid out the same way. A split key's records are dealt out in no useful order, so sums, counts and maximums combine, but "the latest" needs a timestamp, and a mean needs its sum and count.
 
 A key is **hot** when, going by the records so far, it has at least `--hot-after` records, it has over half of a child's fair share, and its child is more than a quarter over that share. With a combiner, its records then go to whichever child has had the fewest. That can also split a key that's only common at the start, as in a sorted file.
@@ -74,11 +74,12 @@ Proved, for every input:
 
 The proofs stop at the options, the pipes and the output. These are only tested:
 
-- **Against a model, on drawn inputs and in simulations:** turning the options into a plan; starting one task for each child; moving the queues, subtotals and printed lines through the pipes; writing out the results; and that `--out` is all or nothing. The report has fixed examples.
+- **Against a model, on drawn inputs and in simulations:** turning the options into a plan; opening the input; starting one task for each child; moving the queues, subtotals and printed lines through the pipes; writing out the results; and that `--out` is all or nothing. The report has fixed examples.
 - **Against another CSV writer:** where a CSV quote opens and closes. The code and its claims share that table, so on its own it's proved right only for CSV with no quotes.
+- **With real files:** that `--out` is refused if it's the input, whether that's named, linked or redirected.
 - **With real processes (6):** that nothing jams when a summarizer or the combiner prints more than a pipe holds, before, while or after it reads.
-- **With real processes (7):** that no command outlives the run, after a failure, a child that can't be started, a read of the terminal, or SIGHUP, SIGINT, SIGQUIT, SIGTERM, SIGXCPU or SIGKILL while either kind of command runs.
+- **With real processes (7):** that no command outlives the run, after a failure, a child that can't be started, a read of the terminal, or SIGHUP, SIGINT, SIGQUIT, SIGTERM, SIGXCPU or SIGKILL while either kind of command runs. The same goes for a process that outlasts its shell.
 
 Checked on every run: that your commands exit with 0, leave no input in their pipe and leave no process running. Nothing can check that their arithmetic is right.
 
-A read of the terminal is noticed by its stopping the command's shell. If the shell traps SIGTTIN, or the reader has a process group of its own, as under `timeout`, only the reader stops, and the run waits for the command or for Ctrl-C.
+A read of the terminal is noticed by its stopping the command's shell. If the shell traps SIGTTIN, or the reader has a process group of its own, as under `timeout`, only the reader stops, and the run waits for the command or for Ctrl-C. With `timeout --foreground`, it's noticed.
