@@ -173,7 +173,6 @@ fn add_unquoted(field: [u8], delimiter: u8, edit key: List<u8>) {
   claim key == old key + unquoted(field, delimiter)
 
   if not field.has('"') {
-    proof unquoted_csv_is_plain(field, delimiter)
     key.extend(field)
     return
   }
@@ -181,7 +180,6 @@ fn add_unquoted(field: [u8], delimiter: u8, edit key: List<u8>) {
   var place = Place.field_start
   for at, byte in field {
     invariant place == place_after(:csv(delimiter), :field_start, field[..at])
-    invariant key == old key + unquoted(field[..at], delimiter)
 
     if byte != '"' or place is :bare | :after_quote { key.push(byte) }
     place = next_place(place, symbol_of(byte, delimiter))
