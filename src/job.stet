@@ -28,6 +28,9 @@ pub data Plan {
   result_layout: Layout,
 }
 
+// How many fields each key has.
+pub fn Plan.key_width(self) -> Size { @record_layout.key_fields.size }
+
 pub data CommandFailed { role: Role, trouble: shell.Trouble }
 pub data Interrupted {}
 

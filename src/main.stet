@@ -5,10 +5,11 @@ import sockets
 import system
 import tasks
 import unix
+import ./columns
 import ./job { Plan }
 import ./ledger
 import ./messages
-import ./records { Field, Format, Layout, UnclosedQuote }
+import ./records { Field, Fields, Format, Layout, UnclosedQuote }
 import ./report
 import ./router { ChildCount, RecordCount, max_children }
 import ./shell
@@ -30,8 +31,8 @@ data Options {
   combine: Text?,  // a shell command that merges a key's results; lets hot keys be split
   hot_after: RecordCount = 1000,  // how many records a key needs before it can be hot
   jobs: ChildCount?,  // how many copies to run (default: one for each CPU)
-  key: Field = 1,  // which field of a record is its key
-  result_key: Field = 1,  // which field of a result is its key
+  key: Text = "1",  // which fields of a record are its key, as in 1,3
+  result_key: Text?,  // the same, for results (default: as many fields, from the first on)
   delimiter: Delimiter?,  // between fields: a character, or "blanks" (default: a tab)
   result_delimiter: Delimiter?,  // the same, for results (default: as for records)
   csv: Bool,  // fields may be in double quotes, and the default delimiter is a comma
@@ -49,7 +50,8 @@ Options is cli.Cli {
   run as "-r --run COMMAND",
   combine as "-c --combine COMMAND",
   jobs as "-j --jobs",
-  key as "-k --key",
+  key as "-k --key FIELDS",
+  result_key as "--result-key FIELDS",
   delimiter as "-d --delimiter",
   out as "-o --out",
   quiet as "-q --quiet"
@@ -62,17 +64,34 @@ fn format_for(delimiter: Delimiter?, is_csv: Bool) -> Format {
   if text == "blanks" { :blanks } else if is_csv { :csv(text[0]) } else { :plain(text[0]) }
 }
 
+fn bad_usage(message: LogLine) -> cli.Error { cli.invalid("samekey", message) }
+
+fn parse_key(option: LogLine, list: Str) -> Fields {
+  columns.parse(list) catch bad { fail bad_usage("{option} {bad.message}") }
+}
+
 fn Options.plan(self) -> Plan {
+  key = parse_key("--key", @key)
+  result_key = if @result_key is some(list) {
+    parse_key("--result-key", list)
+  } else {
+    List.filled_by(key.size, at => Field(at + 1))
+  }
+
+  if result_key.size != key.size {
+    fail bad_usage("--key and --result-key have to list the same number of fields")
+  }
+
   Plan {
     children: @jobs else min(Process.cpu_count(), max_children),
     summarizer: @run,
     combiner: @combine,
     hot_after: @hot_after,
     has_header: @skip_header,
-    record_layout: Layout { format: format_for(@delimiter, @csv), key_field: @key },
+    record_layout: Layout { format: format_for(@delimiter, @csv), key_fields: key },
     result_layout: Layout {
       format: format_for(@result_delimiter else @delimiter, @csv),
-      key_field: @result_key,
+      key_fields: result_key,
     },
   }
 }
@@ -92,8 +111,8 @@ fn is_input(out: Path, file: Path?) -> Bool {
 }
 
 // Writes nothing until every result has been checked. Returns the report.
-fn summarize(options: Options, edit input: io.Reader, write: fn([u8]) fails io.Error) -> Text {
-  outcome = job.run(options.plan(), edit input)
+fn summarize(plan: Plan, edit input: io.Reader, write: fn([u8]) fails io.Error) -> Text {
+  outcome = job.run(plan, edit input)
 
   var piece = List<u8>()
   for line in outcome.ledger.results(outcome.router) {
@@ -103,10 +122,10 @@ fn summarize(options: Options, edit input: io.Reader, write: fn([u8]) fails io.E
   }
 
   write(piece)
-  report.describe(outcome.router, outcome.cpu_times)
+  report.describe(outcome.router, outcome.cpu_times, plan.key_width())
 }
 
-fn run(options: Options) {
+fn run(options: Options, plan: Plan) {
   // Nothing is printed until the job has succeeded and every key has its result.
   claim before io.write_stdout(_) { job.run returned _ and ledger.Ledger.results returned _ }
   claim never uses Stdout except [io.write_stdout, io.save_or_print]
@@ -114,9 +133,9 @@ fn run(options: Options) {
   var input = open_input(options), balance = ""
   if options.out is some(file) {
     // The work is inside the save, so that a file that can't be written is noticed at the start.
-    io.save_or_print(file.path(), add => { balance = summarize(options, edit input, add) })
+    io.save_or_print(file.path(), add => { balance = summarize(plan, edit input, add) })
   } else {
-    balance = summarize(options, edit input, bytes => io.write_stdout(bytes))
+    balance = summarize(plan, edit input, bytes => io.write_stdout(bytes))
   }
 
   if not options.quiet { io.print_error(balance) }
@@ -128,11 +147,12 @@ fn complain(exit_code: u8, message: Str) -> u8 {
   io.report(exit_code, "samekey: {system.unquoted_line(message)}")
 }
 
-fn run_for_exit_code(options: Options) -> u8 {
-  run(options) catch failure {
+fn run_for_exit_code(options: Options, plan: Plan) -> u8 {
+  run(options, plan) catch failure {
     return match failure {
       job.CommandFailed(failed) => complain(command_failed, messages.for_command(failed))
-      ledger.Mistake(mistake) => complain(command_failed, messages.for_mistake(mistake))
+      ledger.Mistake(mistake) =>
+        complain(command_failed, messages.for_mistake(mistake, plan.key_width()))
       job.OutputCutShort(output) => complain(command_failed, messages.for_output(output))
       job.Interrupted(_) => complain(command_failed, "interrupted")
       UnclosedQuote(_) => complain(bad_usage_or_file, "the input has a quote that's never closed")
@@ -150,8 +170,9 @@ fn run_for_exit_code(options: Options) -> u8 {
 
 fn main() -> u8 {
   options = cli.read<Options>("samekey") catch e { return cli.report(e) }
+  plan = options.plan() catch e { return cli.report(e) }
   (exit_code, received) =
-    sockets.until_signal(stop_signals, shell.grace + 3s, () => run_for_exit_code(options))
+    sockets.until_signal(stop_signals, shell.grace + 3s, () => run_for_exit_code(options, plan))
 
   // Shells expect a program to end by the signal that it received.
   if received is some(signal) { Signals.exit_with_signal(signal) }

@@ -41,6 +41,8 @@ fn refusal(exit_code: u8, message: Str) -> CommandResult {
   CommandResult { exit_code, stderr: "samekey: {message}\n" }
 }
 
+fn bad_option(message: Str) -> CommandResult { refusal(2, "{message} (see --help)") }
+
 test "each key gets one result, from its records in their order" with scenarios {
   with_tool(() => {
     expect run_command("in -q -d, -r join -j {each(1, 2, 5)}")
@@ -176,6 +178,36 @@ test "a combiner that goes wrong leaves an error and no results" with scenarios 
       == refusal(1, "the combiner failed with exit code 3")
     expect run_command("{options} -c forget", input: skewed)
       == refusal(1, "the combiner printed no result for the key \"bob\"")
+  })
+}
+
+test "a bad list of fields exits with 2" with scenarios {
+  with_tool(() => {
+    for list in ["''", "1,", ",1", "1,,2"] {
+      expect run_command("in -r fail -k {list}") == bad_option("--key has an empty item")
+      expect run_command("in -r fail --result-key {list}")
+        == bad_option("--result-key has an empty item")
+    }
+
+    expect run_command("in -r fail -k 1,0") == bad_option("--key must be at least 1")
+    expect run_command("in -r fail -k 99999999999999999999") == bad_option("--key is out of range")
+    for options in ["-k 1,2 --result-key 1", "--result-key 1,2"] {
+      expect run_command("in -r fail {options}")
+        == bad_option("--key and --result-key have to list the same number of fields")
+    }
+  })
+}
+
+test "a result's key is in its first fields, unless others are chosen" with scenarios {
+  with_tool(() => {
+    input = "jan,acme\nfeb,acme\n"
+    expect run_command("-q -d, -j2 -r join -k 1,2", input) == CommandResult { stdout: input }
+    expect run_command("-q -d, -j2 -r join -k 2,1 --result-key 2,1", input)
+      == CommandResult { stdout: input }
+    expect run_command("-d, -j1 -r join -k 2,1", input) == refusal(
+      1,
+      `summarizer 1 printed a result for the key "jan", "acme", which it wasn't given`,
+    )
   })
 }
 

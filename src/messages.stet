@@ -1,14 +1,20 @@
 // Words the reasons why a run failed. People count children from 1.
 import codec
 import ./job { CommandFailed, OutputCutShort }
+import ./keys
 import ./ledger { Mistake, Role }
 
-const max_shown_key_bytes = 100
+const max_shown_bytes = 100
 
-// A key may be any bytes, and may even be a whole line if the delimiter is wrong.
-pub fn quoted_key(key: [u8]) -> Text {
-  if key.size <= max_shown_key_bytes { return "\"{printable(key)}\"" }
-  "\"{printable(key[..max_shown_key_bytes].trim_partial_char())}\"..."
+// `width` is how many fields each key has.
+pub fn quoted_key(key: [u8], width: Size) -> Text {
+  keys.unpack(key, width).map(field => quoted(field)).join(", ")
+}
+
+// A field may be any bytes, and may even be a whole line if the delimiter is wrong.
+fn quoted(bytes: [u8]) -> Text {
+  if bytes.size <= max_shown_bytes { return "\"{printable(bytes)}\"" }
+  "\"{printable(bytes[..max_shown_bytes].trim_partial_char())}\"..."
 }
 
 fn printable(bytes: [u8]) -> Text {
@@ -23,8 +29,8 @@ fn name_of(role: Role) -> Text {
   }
 }
 
-pub fn for_mistake(mistake: Mistake) -> Text {
-  key = quoted_key(mistake.key)
+pub fn for_mistake(mistake: Mistake, key_width: Size) -> Text {
+  key = quoted_key(mistake.key, key_width)
   what = match mistake.slip {
     :unknown_key => "printed a result for the key {key}, which it wasn't given"
     :second_result => "printed a second result for the key {key}"

@@ -1,27 +1,47 @@
 // Cuts a stream of bytes into records, and finds each record's key. The input and the output of
 // the user's commands are both read this way.
+import ./keys
 
-// Which field is the key, counting from 1.
+// A field's number, counting from 1.
 pub type Field = Int where it >= 1
+pub type Fields = List<Field> where it.size > 0
 
 pub type Format =
   | plain(u8)  // This byte separates fields.
   | csv(u8)    // The same, but a field in double quotes may hold it, or a line break.
   | blanks     // Runs of spaces and tabs separate fields, as in awk.
 
-pub data Layout { format: Format, key_field: Field }
+pub data Layout { format: Format, key_fields: Fields }
 
-// A record with too few fields has the empty key, as it would in awk.
-pub spec fn Layout.key_of(self, record: [u8]) -> [u8] {
-  fields = match @format {
+// A field that the record lacks is empty, as it would be in awk.
+pub spec fn Format.field_of(self, record: [u8], wanted: Int) -> [u8] {
+  claim result.size <= record.size
+
+  fields = match self {
     :plain(delimiter) => record.parts(delimiter)
     :csv(delimiter) => csv_fields(record, delimiter)
     :blanks => blanks_fields(record)
   }
 
-  field = fields.get(@key_field - 1) else []
+  field = fields.get(wanted - 1) else []
   written = if field.last() == '\r' { field[..field.size - 1] } else { field }
-  if @format is :csv(delimiter) { unquoted(written, delimiter) } else { written }
+  if self is :csv(delimiter) { unquoted(written, delimiter) } else { written }
+}
+
+pub spec fn Layout.fields_of(self, record: [u8]) -> [[u8]] {
+  @key_fields.map(field => @format.field_of(record, field))
+}
+
+pub spec fn Layout.key_of(self, record: [u8]) -> [u8] { keys.packed(@fields_of(record)) }
+
+// Two keys are the same just if they match field by field, even if one is a record's and the other
+// a result's.
+pub proof fn keys_match_by_field(one: Layout, a: [u8], other: Layout, b: [u8]) {
+  require one.key_fields.size == other.key_fields.size
+  require a.size < 1 << 64, b.size < 1 << 64
+  claim (one.key_of(a) == other.key_of(b)) == (one.fields_of(a) == other.fields_of(b))
+
+  keys.packed_apart(one.fields_of(a), other.fields_of(b))
 }
 
 // Puts a record's key in `key`.
@@ -29,17 +49,29 @@ pub fn Layout.read_key(self, record: [u8], edit key: List<u8>) {
   // The key depends on this record alone, and not on what `key` held.
   claim key == @key_of(record)
 
-  field = match @format {
-    :plain(delimiter) => plain_field(record, delimiter, @key_field)
-    :csv(delimiter) => csv_field(record, delimiter, @key_field)
-    :blanks => blanks_field(record, @key_field)
+  key.clear()
+  for at, field in @key_fields {
+    invariant key == keys.packed(@fields_of(record)[..at])
+
+    start = key.size
+    @format.add_field(record, field, edit key)
+    if at > 0 { keys.end_field(edit key, start) }
+  }
+}
+
+fn Format.add_field(self, record: [u8], wanted: Field, edit key: List<u8>) {
+  claim key == old key + @field_of(record, wanted)
+
+  field = match self {
+    :plain(delimiter) => plain_field(record, delimiter, wanted)
+    :csv(delimiter) => csv_field(record, delimiter, wanted)
+    :blanks => blanks_field(record, wanted)
   }
 
   // A command may keep the CR of a CR LF or drop it, so it can't be what tells two keys apart.
   // One inside quotes is no line ending, and stays, since the quotes are still on.
   written = field.strip_suffix("\r") else field
-  key.clear()
-  match @format {
+  match self {
     :csv(delimiter) => add_unquoted(written, delimiter, edit key)
     :plain(_) | :blanks => key.extend(written)
   }
@@ -102,7 +134,7 @@ fn symbol_of(byte: u8, delimiter: u8) -> Symbol {
 
 // The fields as they're written, with their quotes.
 spec fn csv_fields(record: [u8], delimiter: u8) -> List<List<u8>> {
-  claim result.size > 0
+  claim result.size > 0 and every field in result { field.size <= record.size }
 
   byte = record.last() else return [[]]
   earlier = record[..record.size - 1]
@@ -114,6 +146,8 @@ spec fn csv_fields(record: [u8], delimiter: u8) -> List<List<u8>> {
 
 // A field's own quotes aren't part of it, and two quotes inside them stand for one.
 spec fn unquoted(field: [u8], delimiter: u8) -> [u8] {
+  claim result.size <= field.size
+
   byte = field.last() else return []
   earlier = field[..field.size - 1]
   place = place_after(:csv(delimiter), :field_start, earlier)

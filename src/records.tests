@@ -2,7 +2,7 @@ import csv
 
 fn key(record: Str, key_field: Field, format: Format = :plain(',')) -> Text {
   var found: List<u8> = ['?']
-  Layout { format, key_field }.read_key(record, edit found)
+  Layout { format, key_fields: [key_field] }.read_key(record, edit found)
   found.utf8_lossy()
 }
 
@@ -127,4 +127,35 @@ test "CSV from another writer gives back its rows, and any of their cells as the
 
   found = split(writer.take_text(), size, :csv(',')).map(record => record.utf8_lossy())
   expect found.map(record => (key(record, 1, :csv(',')), key(record, 2, :csv(',')))) == cells
+}
+
+fn whole_key(record: [u8], key_fields: Fields, format: Format) -> List<u8> {
+  var found: List<u8> = ['?']
+  Layout { format, key_fields }.read_key(record, edit found)
+  found
+}
+
+test "a key's fields are in the order listed, and each is read as a key of its own is" {
+  found = whole_key("\"a,b\"\r,x,c\r", [3, 9, 1, 3], :csv(','))
+  expect keys.unpack(found, 4).map(field => field.utf8_lossy()) == ["c", "", "a,b", "c"]
+}
+
+test "keys differ if their fields are cut in different places, whatever bytes they hold" {
+  format = each(Format.plain(','), :csv(','), :blanks)
+  gap = if format is :blanks { " " } else { "," }
+  odd = each("", "\u{0}", "\u{1f}", "\u{1}" + "\u{0}".repeat(7))
+  expect whole_key("a{odd}b{gap}c", [1, 2], format) != whole_key("a{gap}b{odd}c", [1, 2], format)
+}
+
+fn as_csv(cells: [[u8]]) -> List<u8> {
+  cells.map(cell => concat(["\"", cell.replace("\"", "\"\""), "\""])).join(",")
+}
+
+test "a key gives back its fields, whatever bytes they hold" (
+  a: List<u8>,
+  b: List<u8>,
+  c: List<u8>,
+) {
+  found = whole_key(as_csv([a, b, c]), [2, 3, 1], :csv(','))
+  expect keys.unpack(found, 3) == [b[..], c[..], a[..]]
 }

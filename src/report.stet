@@ -4,7 +4,7 @@ import ./messages { quoted_key }
 import ./router { Router }
 
 // `cpu_times` has one for each child, which is none if it isn't known or the child never ran.
-pub fn describe(router: Router, cpu_times: [Duration?]) -> Text {
+pub fn describe(router: Router, cpu_times: [Duration?], key_width: Size) -> Text {
   require cpu_times.size == router.loads.size
 
   if router.total == 0 { return "no records" }
@@ -16,7 +16,7 @@ pub fn describe(router: Router, cpu_times: [Duration?]) -> Text {
     "{counted(router.total, "record")}, {counted(router.routes.size, "key")}; "
       + "the busiest child had {imbalance.to_fixed(2)} times its fair share"
   )
-  lines.append(hot_keys(router))
+  lines.append(hot_keys(router, key_width))
   lines.join("\n")
 }
 
@@ -38,16 +38,17 @@ fn children_table(router: Router, cpu_times: [Duration?]) -> Text {
 }
 
 // A line for each key that was split, or that's hot now and wasn't, commonest first.
-fn hot_keys(router: Router) -> List<Text> {
+fn hot_keys(router: Router, key_width: Size) -> List<Text> {
   var found = List<(Size, Text)>()
   for key, route in router.routes {
     if not (route.is_split() or router.is_hot(route)) { continue }
+    shown = quoted_key(key, key_width)
     size = "{counted(route.records, "record")} ({percent(route.records, router.total)})"
     line = if route.is_split() {
-      "split key {quoted_key(key)}: {size} over {route.children().size} children, then combined"
+      "split key {shown}: {size} over {route.children().size} children, then combined"
     } else {
       advice = if router.policy.may_split { "" } else { "; --combine would let it be split" }
-      "hot key {quoted_key(key)}: {size}, all on child {route.home + 1}{advice}"
+      "hot key {shown}: {size}, all on child {route.home + 1}{advice}"
     }
 
     found.push((route.records, line))

@@ -11,7 +11,7 @@ fn skewed(may_split: Bool) -> Router {
 }
 
 test "a hot key that stayed whole is named, with what to do about it" {
-  expect describe(skewed(false), [1500ms, none]) == """
+  expect describe(skewed(false), [1500ms, none], 1) == """
     child  records  share  keys    cpu
         1    3,000  75.0%     1  1.50s
         2    1,000  25.0%     1      -
@@ -21,7 +21,7 @@ test "a hot key that stayed whole is named, with what to do about it" {
 }
 
 test "a split key counts for each child that got some of it" {
-  expect describe(skewed(true), [1s, 1s]) == """
+  expect describe(skewed(true), [1s, 1s], 1) == """
     child  records  share  keys    cpu
         1    2,000  50.0%     1  1.00s
         2    2,000  50.0%     2  1.00s
