@@ -3,6 +3,7 @@
 import exec
 import io
 import tasks
+import ./columns { BadName, Keying }
 import ./dealer { Dealer, is_dealt }
 import ./ledger { Ledger, Mistake, Role }
 import ./records { Format, Layout, Splitter, is_one_record, joined }
@@ -23,13 +24,9 @@ pub data Plan {
   summarizer: Text,
   combiner: Text?,
   hot_after: RecordCount,
-  has_header: Bool,
-  record_layout: Layout,
+  records: Keying,
   result_layout: Layout,
 }
-
-// How many fields each key has.
-pub fn Plan.key_width(self) -> Size { @record_layout.key_fields.size }
 
 pub data CommandFailed { role: Role, trouble: shell.Trouble }
 pub data Interrupted {}
@@ -56,7 +53,8 @@ type State {
   plan: Plan,
   dealer: Dealer,
   ledger: Ledger,
-  expects_header: Bool,
+  // This starts as the plan's, and is fixed once any header has been read.
+  keying: Keying,
   // The latest key, which is kept only so that its memory is reused.
   key: List<u8> = [],
   has_input_ended: Bool = false,
@@ -69,8 +67,8 @@ type State {
   claim @dealer.batches.size == @plan.children
 
   // Only the very first record can be a header, and only if the plan says that there is one.
-  claim if @expects_header { @plan.has_header and @dealer.router.total == 0 }
-  claim every method except [deal, finish] { @expects_header == old @expects_header }
+  claim if @keying is :from_header(_) { @keying == @plan.records and @dealer.router.total == 0 }
+  claim every method except [deal, finish] { @keying == old @keying }
 
   // Only the methods named here touch the records, the subtotals and the results.
   claim every method except [deal, take_batch, finish] { identical(@dealer, old @dealer) }
@@ -81,28 +79,32 @@ type State {
   claim every method { @plan == old @plan }
 
 fn State.new(plan: Plan) -> State {
-  claim result.plan == plan and result.expects_header == plan.has_header
+  claim result.plan == plan and result.keying == plan.records
   claim result.dealer.batches.all(batch => batch.is_empty())
 
   policy = Policy { may_split: plan.combiner is not none, hot_after: plan.hot_after }
   dealer = Dealer.new(plan.children, policy)
-  State { plan, dealer, ledger: Ledger.new(), expects_header: plan.has_header }
+  State { plan, dealer, ledger: Ledger.new(), keying: plan.records }
 }
 
-fn State.deal(edit self, record: [u8]) {
-  // The header is dropped. Any other record is dealt, under its own key.
-  claim not @expects_header
-  claim if old @expects_header {
-    identical(@dealer, old @dealer)
-  } else {
-    any child in 0..@plan.children {
-      is_dealt(old @dealer, @dealer, @plan.record_layout.key_of(record), record, child)
+fn State.deal(edit self, record: [u8]) fails BadName {
+  // The header says where the keys are, and isn't dealt. Any other record is, under its own key.
+  claim match old @keying {
+    :from_header(choice) => identical(@dealer, old @dealer)
+      and (fails
+        or (@keying is :fixed(layout) and choice.is_met(choice.format.names_of(record), layout)))
+    :fixed(layout) => succeeds and @keying == old @keying and any child in 0..@plan.children {
+      is_dealt(old @dealer, @dealer, layout.key_of(record), record, child)
     }
   }
 
-  if replace(edit @expects_header, false) { return }
-  @plan.record_layout.read_key(record, edit @key)
-  @dealer.deal(@key, record)
+  match @keying {
+    :from_header(choice) => @keying = :fixed(choice.layout(choice.format.names(record)))
+    :fixed(layout) => {
+      layout.read_key(record, edit @key)
+      @dealer.deal(@key, record)
+    }
+  }
 }
 
 fn State.end_input(edit self) {
@@ -198,7 +200,7 @@ pub fn run(plan: Plan, edit input: io.Reader) -> Outcome {
   claim never uses Job.take_batch except [summarize]
   claim never uses Job.file_result except [run_command]
   claim never uses shell.run except [run_command]
-  claim before deal_input(_, format) { format == plan.record_layout.format }
+  claim before deal_input(_, format) { format == plan.records.format() }
 
   // The combiner is the user's combining command, and it runs once its input has been gathered.
   claim before run_command(role, command, _, _, _) {
@@ -209,7 +211,7 @@ pub fn run(plan: Plan, edit input: io.Reader) -> Outcome {
 
   with Job = State.new(plan) {
     (_, cpu_times) = tasks.all(
-      () => deal_input(edit input, plan.record_layout.format),
+      () => deal_input(edit input, plan.records.format()),
       () => tasks.map_index(plan.children, child => summarize(plan, Size(child))),
     )
 

@@ -5,11 +5,11 @@ import sockets
 import system
 import tasks
 import unix
-import ./columns
+import ./columns { BadName, Choice, Column, Columns, Keying }
 import ./job { Plan }
 import ./ledger
 import ./messages
-import ./records { Field, Fields, Format, Layout, UnclosedQuote }
+import ./records { Field, Format, Layout, UnclosedQuote }
 import ./report
 import ./router { ChildCount, RecordCount, max_children }
 import ./shell
@@ -31,7 +31,7 @@ data Options {
   combine: Text?,  // a shell command that merges a key's results; lets hot keys be split
   hot_after: RecordCount = 1000,  // how many records a key needs before it can be hot
   jobs: ChildCount?,  // how many copies to run (default: one for each CPU)
-  key: Text = "1",  // which fields of a record are its key, as in 1,3
+  key: Text = "1",  // which fields of a record are its key, by number or name, as in customer,3
   result_key: Text?,  // the same, for results (default: as many fields, from the first on)
   delimiter: Delimiter?,  // between fields: a character, or "blanks" (default: a tab)
   result_delimiter: Delimiter?,  // the same, for results (default: as for records)
@@ -66,8 +66,14 @@ fn format_for(delimiter: Delimiter?, is_csv: Bool) -> Format {
 
 fn bad_usage(message: LogLine) -> cli.Error { cli.invalid("samekey", message) }
 
-fn parse_key(option: LogLine, list: Str) -> Fields {
-  columns.parse(list) catch bad { fail bad_usage("{option} {bad.message}") }
+fn parse_key(option: LogLine, list: Str) -> Columns {
+  columns.parse(system.raw_name_bytes(list)) catch bad { fail bad_usage("{option} {bad.message}") }
+}
+
+// Returns none if a name was chosen, and there's no header to find it in.
+fn keying_for(choice: Choice, has_header: Bool) -> Keying? {
+  if has_header { return :from_header(choice) }
+  :fixed(choice.layout([]) catch _ { return none })
 }
 
 fn Options.plan(self) -> Plan {
@@ -75,11 +81,17 @@ fn Options.plan(self) -> Plan {
   result_key = if @result_key is some(list) {
     parse_key("--result-key", list)
   } else {
-    List.filled_by(key.size, at => Field(at + 1))
+    List.filled_by(key.size, at => Column.number(Field(at + 1)))
   }
 
   if result_key.size != key.size {
     fail bad_usage("--key and --result-key have to list the same number of fields")
+  }
+
+  in_records = Choice { format: format_for(@delimiter, @csv), columns: key }
+  in_results = Choice {
+    format: format_for(@result_delimiter else @delimiter, @csv),
+    columns: result_key,
   }
 
   Plan {
@@ -87,11 +99,10 @@ fn Options.plan(self) -> Plan {
     summarizer: @run,
     combiner: @combine,
     hot_after: @hot_after,
-    has_header: @skip_header,
-    record_layout: Layout { format: format_for(@delimiter, @csv), key_fields: key },
-    result_layout: Layout {
-      format: format_for(@result_delimiter else @delimiter, @csv),
-      key_fields: result_key,
+    records: keying_for(in_records, @skip_header)
+      else fail bad_usage("a name in --key needs --skip-header"),
+    result_layout: in_results.layout([]) catch _ {
+      fail bad_usage("--result-key can't take a name")
     },
   }
 }
@@ -122,7 +133,7 @@ fn summarize(plan: Plan, edit input: io.Reader, write: fn([u8]) fails io.Error) 
   }
 
   write(piece)
-  report.describe(outcome.router, outcome.cpu_times, plan.key_width())
+  report.describe(outcome.router, outcome.cpu_times, plan.records.width())
 }
 
 fn run(options: Options, plan: Plan) {
@@ -152,10 +163,11 @@ fn run_for_exit_code(options: Options, plan: Plan) -> u8 {
     return match failure {
       job.CommandFailed(failed) => complain(command_failed, messages.for_command(failed))
       ledger.Mistake(mistake) =>
-        complain(command_failed, messages.for_mistake(mistake, plan.key_width()))
+        complain(command_failed, messages.for_mistake(mistake, plan.records.width()))
       job.OutputCutShort(output) => complain(command_failed, messages.for_output(output))
       job.Interrupted(_) => complain(command_failed, "interrupted")
       UnclosedQuote(_) => complain(bad_usage_or_file, "the input has a quote that's never closed")
+      BadName(bad) => complain(bad_usage_or_file, messages.for_name("the input", bad))
       OutIsInput(_) => complain(bad_usage_or_file, "--out is the input")
       io.Error(e) => if e.reason is :closed {
         unix.SignalKind.pipe.exit_code()

@@ -211,6 +211,39 @@ test "a result's key is in its first fields, unless others are chosen" with scen
   })
 }
 
+test "--skip-header lets the key be chosen by name" with scenarios {
+  with_tool(() => {
+    input = "\u{feff}n,\"name\"\r\n1,ann\n2,bob\n"
+    expect run_command("-q --csv --skip-header -k name --result-key 2 -r join", input)
+      == CommandResult { stdout: "1,ann\n2,bob\n" }
+  })
+}
+
+test "a name needs a header" with scenarios {
+  with_tool(() => {
+    expect run_command("-r fail -k 1,name") == bad_option("a name in --key needs --skip-header")
+  })
+}
+
+test "a name that the input's header lacks or repeats exits with 2, even with no records"
+    with scenarios {
+  with_tool(() => {
+    options = "--csv --skip-header -k month,Customer -r fail"
+    rest = each("", "\n", "\njan,1,acme\n")
+    expect run_command(options, input: "month,amount,customer{rest}")
+      == refusal(2, `the input's header has no column named "Customer"`)
+    expect run_command(options, input: "month,Customer,month{rest}")
+      == refusal(2, `the input's header has more than one column named "month"`)
+  })
+}
+
+test "a wholly empty input has no header to look in" with scenarios {
+  with_tool(() => {
+    expect run_command("--skip-header -k name -r fail", input: each("", "\u{feff}"))
+      == CommandResult { stderr: "no records\n" }
+  })
+}
+
 type Customer = ann | bob | cy | dee
 type FewChildren = Int where 1 <= it <= 4
 

@@ -1,5 +1,6 @@
 // Words the reasons why a run failed. People count children from 1.
 import codec
+import ./columns { BadName }
 import ./job { CommandFailed, OutputCutShort }
 import ./keys
 import ./ledger { Mistake, Role }
@@ -38,6 +39,12 @@ pub fn for_mistake(mistake: Mistake, key_width: Size) -> Text {
   }
 
   "{name_of(mistake.role)} {what}"
+}
+
+// The name is the user's own, so it's shown whole.
+pub fn for_name(whose: Str, bad: BadName) -> Text {
+  problem = if bad.is_repeated { "more than one column" } else { "no column" }
+  "{whose}'s header has {problem} named \"{printable(bad.name)}\""
 }
 
 pub fn for_output(cut_short: OutputCutShort) -> Text {

@@ -13,19 +13,25 @@ pub type Format =
 
 pub data Layout { format: Format, key_fields: Fields }
 
-// A field that the record lacks is empty, as it would be in awk.
-pub spec fn Format.field_of(self, record: [u8], wanted: Int) -> [u8] {
-  claim result.size <= record.size
-
-  fields = match self {
+// The fields as they're written, with any quotes and carriage returns.
+spec fn Format.written_fields(self, record: [u8]) -> List<List<u8>> {
+  match self {
     :plain(delimiter) => record.parts(delimiter)
     :csv(delimiter) => csv_fields(record, delimiter)
     :blanks => blanks_fields(record)
   }
+}
 
-  field = fields.get(wanted - 1) else []
+spec fn Format.value_of(self, field: [u8]) -> [u8] {
   written = if field.last() == '\r' { field[..field.size - 1] } else { field }
   if self is :csv(delimiter) { unquoted(written, delimiter) } else { written }
+}
+
+// A field that the record lacks is empty, as it would be in awk.
+spec fn Format.field_of(self, record: [u8], wanted: Int) -> [u8] {
+  claim result.size <= record.size
+
+  @value_of(@written_fields(record).get(wanted - 1) else [])
 }
 
 pub spec fn Layout.fields_of(self, record: [u8]) -> [[u8]] {
@@ -68,6 +74,12 @@ fn Format.add_field(self, record: [u8], wanted: Field, edit key: List<u8>) {
     :blanks => blanks_field(record, wanted)
   }
 
+  @add_value(field, edit key)
+}
+
+fn Format.add_value(self, field: [u8], edit key: List<u8>) {
+  claim key == old key + @value_of(field)
+
   // A command may keep the CR of a CR LF or drop it, so it can't be what tells two keys apart.
   // One inside quotes is no line ending, and stays, since the quotes are still on.
   written = field.strip_suffix("\r") else field
@@ -75,6 +87,32 @@ fn Format.add_field(self, record: [u8], wanted: Field, edit key: List<u8>) {
     :csv(delimiter) => add_unquoted(written, delimiter, edit key)
     :plain(_) | :blanks => key.extend(written)
   }
+}
+
+// Each name is read as a key's field is. After blanks, the CR of a CR LF would be a name of its
+// own.
+pub spec fn Format.names_of(self, header: [u8]) -> [[u8]] {
+  fields = @written_fields(header)
+  count = fields.size - Int(self is :blanks and fields.last() == ['\r'])
+  range_list(0, count).map(at => @field_of(header, at + 1))
+}
+
+// Reads the header just once, since it may have very many names.
+pub fn Format.names(self, header: [u8]) -> List<List<u8>> {
+  claim result == @names_of(header)
+
+  var fields = match self {
+    :plain(delimiter) => header.split(delimiter).list()
+    :csv(delimiter) => split_csv(header, delimiter)
+    :blanks => header.split_where(byte => spaces_and_tabs.has(byte)).filter(part => part.size > 0)
+  }
+
+  if self is :blanks and fields.last() == "\r".bytes { _ = fields.pop() }
+  fields.map(field => {
+    var name = List<u8>()
+    @add_value(field, edit name)
+    name
+  })
 }
 
 fn plain_field(record: [u8], delimiter: u8, wanted: Field) -> [u8] {
@@ -200,6 +238,26 @@ fn csv_field(record: [u8], delimiter: u8, wanted: Field) -> [u8] {
   }
 
   if field == wanted { record[start..] } else { [] }
+}
+
+fn split_csv(record: [u8], delimiter: u8) -> List<[u8]> {
+  claim result == csv_fields(record, delimiter)
+
+  var fields = List<[u8]>(), place = Place.field_start, start = 0
+  for at, byte in record {
+    invariant place == place_after(:csv(delimiter), :field_start, record[..at])
+    invariant 0 <= start <= at
+      and fields + [record[start..at]] == csv_fields(record[..at], delimiter)
+
+    place = next_place(place, symbol_of(byte, delimiter))
+    if place is :field_start {
+      fields.push(record[start..at])
+      start = at + 1
+    }
+  }
+
+  fields.push(record[start..])
+  fields
 }
 
 // Adds the field without its quotes, so that "ann" and ann are one key.

@@ -159,3 +159,16 @@ test "a key gives back its fields, whatever bytes they hold" (
   found = whole_key(as_csv([a, b, c]), [2, 3, 1], :csv(','))
   expect keys.unpack(found, 3) == [b[..], c[..], a[..]]
 }
+
+fn names(header: Str, format: Format) -> List<Text> {
+  format.names(header).map(name => name.utf8_lossy())
+}
+
+test "a header's names are read as keys are" {
+  expect names("\"a,\n\"\"b\", C,,\"d\"\r", :csv(',')) == ["a,\n\"b", " C", "", "d"]
+  expect names("\"a\"\tb\r\t", :plain('\t')) == ["\"a\"", "b", ""]
+}
+
+test "blanks around a header, and its line ending, aren't names" {
+  expect names("  a \tb{each("", " ", "\r", " \r")}", :blanks) == ["a", "b"]
+}

@@ -26,3 +26,13 @@ check 0 'jan,acme,31\nfeb,acme,100\n' 'hot key "jan", "acme": 5 records' \
   sales -d, -j2 --hot-after 2 -k 1,2 -r "$total"
 check 0 'jan,acme,31\nfeb,acme,100\n' 'split key "jan", "acme": 5 records' \
   sales -d, -j2 --hot-after 2 -k 1,2 -r "$total" -c "$total"
+
+# A list may mix names and numbers, and a field that's missing is empty.
+printf '  host bytes  status\nweb 10 200\ndb 5 200\nweb\t1   200\nweb 3 404\nweb 20\nweb 2\n' |
+  check 0 '11:200:web\n5:200:db\n3:404:web\n22::web\n' '6 records, 4 keys' \
+    -d blanks --skip-header -j 2 -k host,3 --result-key 3,2 --result-delimiter : \
+    -r "awk '"'{ sum[$3 ":" $1] += $2 } END { for (key in sum) print sum[key] ":" key }'"'"
+
+# A name needn't be UTF-8.
+printf 'n\tann\351e\n1\t2027\n' |
+  check 0 '2027\n' '1 record' --skip-header -k "$(printf 'ann\351e')" -r 'cut -f2'
