@@ -5,8 +5,9 @@ import io
 import tasks
 import ./columns { BadName, Keying }
 import ./dealer { Dealer, is_dealt }
+import ./headers { BadHeader, Headers }
 import ./ledger { Ledger, Mistake, Role }
-import ./records { Format, Layout, Splitter, is_one_record, joined }
+import ./records { Format, Splitter, is_one_record, joined }
 import ./router { ChildCount, Policy, RecordCount, Route, Router }
 import ./shell
 
@@ -25,7 +26,8 @@ pub data Plan {
   combiner: Text?,
   hot_after: RecordCount,
   records: Keying,
-  result_layout: Layout,
+  // If the commands print headers, they're given headers too.
+  results: Keying,
 }
 
 pub data CommandFailed { role: Role, trouble: shell.Trouble }
@@ -34,7 +36,7 @@ pub data Interrupted {}
 // A command's output ended inside quotes. An UnclosedQuote is about the input.
 pub data OutputCutShort { role: Role }
 
-pub data Outcome { router: Router, ledger: Ledger, cpu_times: List<Duration?> }
+pub data Outcome { router: Router, ledger: Ledger, headers: Headers, cpu_times: List<Duration?> }
 
 shared port Job = State {
   deal,
@@ -45,7 +47,9 @@ shared port Job = State {
   take_batch,
   gather_subtotals,
   take_subtotals,
-  file_result,
+  header_for,
+  file_line,
+  end_output,
   finish,
 }
 
@@ -53,8 +57,11 @@ type State {
   plan: Plan,
   dealer: Dealer,
   ledger: Ledger,
+  headers: Headers,
   // This starts as the plan's, and is fixed once any header has been read.
   keying: Keying,
+  // What each summarizer gets before its records.
+  input_header: List<u8> = [],
   // The latest key, which is kept only so that its memory is reused.
   key: List<u8> = [],
   has_input_ended: Bool = false,
@@ -68,23 +75,36 @@ type State {
 
   // Only the very first record can be a header, and only if the plan says that there is one.
   claim if @keying is :from_header(_) { @keying == @plan.records and @dealer.router.total == 0 }
-  claim every method except [deal, finish] { @keying == old @keying }
+  claim every method except [deal, finish] {
+    @keying == old @keying and @input_header == old @input_header
+  }
+
+  claim @headers.keying == @plan.results
 
   // Only the methods named here touch the records, the subtotals and the results.
   claim every method except [deal, take_batch, finish] { identical(@dealer, old @dealer) }
   claim every method except [gather_subtotals, take_subtotals, finish] {
     @subtotals == old @subtotals
   }
-  claim every method except [file_result, finish] { identical(@ledger, old @ledger) }
+  claim every method except [file_line, finish] {
+    identical(@ledger, old @ledger) and identical(@headers, old @headers)
+  }
   claim every method { @plan == old @plan }
 
 fn State.new(plan: Plan) -> State {
   claim result.plan == plan and result.keying == plan.records
+  claim result.input_header.is_empty() and result.headers.printed.is_empty()
   claim result.dealer.batches.all(batch => batch.is_empty())
 
   policy = Policy { may_split: plan.combiner is not none, hot_after: plan.hot_after }
   dealer = Dealer.new(plan.children, policy)
-  State { plan, dealer, ledger: Ledger.new(), keying: plan.records }
+  State {
+    plan,
+    dealer,
+    ledger: Ledger.new(),
+    headers: Headers.new(plan.results),
+    keying: plan.records,
+  }
 }
 
 fn State.deal(edit self, record: [u8]) fails BadName {
@@ -98,8 +118,19 @@ fn State.deal(edit self, record: [u8]) fails BadName {
     }
   }
 
+  // Only the header is kept for the summarizers, unchanged, and only if they're to get it.
+  claim @input_header
+    == if succeeds and old @keying is :from_header(_) and @plan.results is :from_header(_) {
+      record + ['\n']
+    } else {
+      old @input_header
+    }
+
   match @keying {
-    :from_header(choice) => @keying = :fixed(choice.layout(choice.format.names(record)))
+    :from_header(choice) => {
+      @keying = :fixed(choice.layout(choice.format.names(record)))
+      if @plan.results is :from_header(_) { @input_header = concat([record, "\n"]) }
+    }
     :fixed(layout) => {
       layout.read_key(record, edit @key)
       @dealer.deal(@key, record)
@@ -152,6 +183,14 @@ fn State.take_subtotals(edit self) -> List<u8>? {
   @subtotals.take()
 }
 
+// What a command's input begins with.
+fn State.header_for(self, role: Role) -> List<u8> {
+  match role {
+    :summarizer(_) => @input_header
+    :combiner => @headers.heading()
+  }
+}
+
 spec fn is_given(role: Role, route: Route) -> Bool {
   match role {
     :summarizer(child) => route.reaches(child)
@@ -159,10 +198,34 @@ spec fn is_given(role: Role, route: Route) -> Bool {
   }
 }
 
-fn State.file_result(edit self, role: Role, line: [u8]) fails Mistake {
-  // The line is filed under its own key and the command that printed it, and nothing else changes.
-  spec number = (old @dealer.router).routes.position((old @plan).result_layout.key_of(line))
-  claim if succeeds { number is some(own) and @ledger.line_from(role, own) == line }
+fn State.file_line(edit self, role: Role, line: [u8]) fails Mistake | BadHeader {
+  // If there are headers, a command's first line is its header, and is never filed as a result.
+  spec layout = (old @headers).layout_for(role)
+  claim (layout is none)
+    == (@plan.results is :from_header(_) and not (old @headers).printed.has(role))
+  claim if layout is none {
+    identical(@ledger, old @ledger)
+      and (fails or (@headers.printed.get(role) is some(header) and header.line == line))
+  } else {
+    identical(@headers, old @headers)
+  }
+
+  claim every other: Role {
+    other == role or @headers.printed.get(other) == (old @headers).printed.get(other)
+  }
+
+  // Any other line is filed under its own key and the command that printed it, and nothing else
+  // changes.
+  spec number = if layout is some(known) {
+    (old @dealer.router).routes.position(known.key_of(line))
+  } else {
+    none
+  }
+
+  claim if succeeds and layout is not none {
+    number is some(own) and @ledger.line_from(role, own) == line
+  }
+
   claim every other_role: Role {
     every other: Int {
       (succeeds and other_role == role and other == number)
@@ -171,23 +234,34 @@ fn State.file_result(edit self, role: Role, line: [u8]) fails Mistake {
   }
 
   // It's accepted just if it's that command's first for a key that it was given.
-  claim succeeds
-    == (number is some(own)
-      and is_given(role, @dealer.router.routes.value_at(own))
-      and (old @ledger).line_from(role, own) is none)
+  claim if layout is not none {
+    succeeds
+      == (number is some(own)
+        and is_given(role, @dealer.router.routes.value_at(own))
+        and (old @ledger).line_from(role, own) is none)
+  }
 
-  @plan.result_layout.read_key(line, edit @key)
+  result_layout = @headers.layout_for(role) else return @headers.add(role, line)
+  result_layout.read_key(line, edit @key)
   match role {
     :summarizer(child) => @ledger.add_summary(@dealer.router, child, @key, line)
     :combiner => @ledger.add_combined(@dealer.router, @key, line)
   }
 }
 
+// A command that ends without its header has failed.
+fn State.end_output(self, role: Role) fails BadHeader {
+  claim succeeds == (@plan.results is :fixed(_) or @headers.printed.has(role))
+
+  if @headers.layout_for(role) is none { fail BadHeader { role, fault: :missing } }
+}
+
 fn State.finish(edit self, take cpu_times: List<Duration?>) -> Outcome {
   claim identical(result.router, old @dealer.router) and identical(result.ledger, old @ledger)
+  claim identical(result.headers, old @headers)
 
   ended = replace(edit self, State.new(@plan))
-  Outcome { router: ended.dealer.router, ledger: ended.ledger, cpu_times }
+  Outcome { router: ended.dealer.router, ledger: ended.ledger, headers: ended.headers, cpu_times }
 }
 
 // The first failure stops everything else.
@@ -198,7 +272,7 @@ pub fn run(plan: Plan, edit input: io.Reader) -> Outcome {
   // Nothing goes around the functions that have the claims on these calls.
   claim never uses Job.deal except [deal_input]
   claim never uses Job.take_batch except [summarize]
-  claim never uses Job.file_result except [run_command]
+  claim never uses Job.file_line except [run_command]
   claim never uses shell.run except [run_command]
   claim before deal_input(_, format) { format == plan.records.format() }
 
@@ -217,7 +291,7 @@ pub fn run(plan: Plan, edit input: io.Reader) -> Outcome {
 
     if tasks.is_canceled() { fail Interrupted {} }
     if plan.combiner is some(command) and Job.gather_subtotals() {
-      _ = run_command(:combiner, command, plan.result_layout.format, [], () => Job.take_subtotals())
+      _ = run_command(:combiner, command, plan.results.format(), [], () => Job.take_subtotals())
     }
 
     Job.finish(cpu_times)
@@ -309,9 +383,9 @@ fn wait_for_batch(child: Size) -> Bool {
 fn summarize(plan: Plan, child: Size) -> Duration? {
   // One copy of the summarizer gets this child's batches, and its lines are filed as this child's.
   claim shell.run.calls.size <= 1
-  claim before shell.run(command, _, _, _) { command == plan.summarizer }
+  claim before shell.run(command, _, _, _, _) { command == plan.summarizer }
   claim before Job.take_batch(taken) { taken == child }
-  claim before Job.file_result(role, _) { role == :summarizer(child) }
+  claim before Job.file_line(role, _) { role == :summarizer(child) }
 
   // It's left out only if no batch came for it.
   claim if succeeds {
@@ -325,7 +399,7 @@ fn summarize(plan: Plan, child: Size) -> Duration? {
   run_command(
     :summarizer(child),
     plan.summarizer,
-    plan.result_layout.format,
+    plan.results.format(),
     [exec.Variable { name: "SAMEKEY_CHILD", value: "{child + 1}" }],
     () => if wait_for_batch(child) { Job.take_batch(child) } else { none },
   )
@@ -339,17 +413,21 @@ fn run_command(
   variables: [exec.Variable],
   next_input: concurrent fn() -> List<u8>?,
 ) -> Duration? {
-  claim before Job.file_result(filed_as, line) { filed_as == role and is_one_record(format, line) }
-  claim if succeeds { shell.run returned _ }
+  claim before Job.file_line(filed_as, line) { filed_as == role and is_one_record(format, line) }
+  claim if succeeds { shell.run returned _ and Job.end_output(role) returned _ }
+  claim before shell.run(_, _, header, _, _) {
+    last Job.header_for(asked) returned given and asked == role and given == header
+  }
 
   var output = Splitter.new(format)
-  cpu_time = shell.run(command, variables, next_input, chunk => {
-    for line in output.add(chunk).records() { Job.file_result(role, line) }
+  cpu_time = shell.run(command, variables, Job.header_for(role), next_input, chunk => {
+    for line in output.add(chunk).records() { Job.file_line(role, line) }
   }) catch shell.Trouble(trouble) {
     fail CommandFailed { role, trouble }
   }
 
   last = output.finish() catch _ { fail OutputCutShort { role } }
-  if last is some(line) { Job.file_result(role, line) }
+  if last is some(line) { Job.file_line(role, line) }
+  Job.end_output(role)
   cpu_time
 }

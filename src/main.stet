@@ -6,6 +6,7 @@ import system
 import tasks
 import unix
 import ./columns { BadName, Choice, Column, Columns, Keying }
+import ./headers
 import ./job { Plan }
 import ./ledger
 import ./messages
@@ -36,10 +37,11 @@ data Options {
   delimiter: Delimiter?,  // between fields: a character, or "blanks" (default: a tab)
   result_delimiter: Delimiter?,  // the same, for results (default: as for records)
   csv: Bool,  // fields may be in double quotes, and the default delimiter is a comma
+  header: Bool,  // the first line names the columns: each command gets a header, and prints one
   skip_header: Bool,  // the first line names the columns, and no child gets it
   out: cli.File?,  // save the results here, all or nothing (default: standard output)
   quiet: Bool,  // don't print the report on the balance
-}
+} where not (header and skip_header), "--header and --skip-header can't be used together"
 
 type Delimiter = Text
   where it == "blanks" or (it.size == 1 and it != "\n" and it != "\""),
@@ -99,11 +101,10 @@ fn Options.plan(self) -> Plan {
     summarizer: @run,
     combiner: @combine,
     hot_after: @hot_after,
-    records: keying_for(in_records, @skip_header)
-      else fail bad_usage("a name in --key needs --skip-header"),
-    result_layout: in_results.layout([]) catch _ {
-      fail bad_usage("--result-key can't take a name")
-    },
+    records: keying_for(in_records, @header or @skip_header)
+      else fail bad_usage("a name in --key needs --header or --skip-header"),
+    results: keying_for(in_results, @header)
+      else fail bad_usage("a name in --result-key needs --header"),
   }
 }
 
@@ -125,7 +126,7 @@ fn is_input(out: Path, file: Path?) -> Bool {
 fn summarize(plan: Plan, edit input: io.Reader, write: fn([u8]) fails io.Error) -> Text {
   outcome = job.run(plan, edit input)
 
-  var piece = List<u8>()
+  var piece = outcome.headers.heading()
   for line in outcome.ledger.results(outcome.router) {
     piece.extend(line)
     piece.push('\n')
@@ -164,6 +165,7 @@ fn run_for_exit_code(options: Options, plan: Plan) -> u8 {
       job.CommandFailed(failed) => complain(command_failed, messages.for_command(failed))
       ledger.Mistake(mistake) =>
         complain(command_failed, messages.for_mistake(mistake, plan.records.width()))
+      headers.BadHeader(bad) => complain(command_failed, messages.for_header(bad))
       job.OutputCutShort(output) => complain(command_failed, messages.for_output(output))
       job.Interrupted(_) => complain(command_failed, "interrupted")
       UnclosedQuote(_) => complain(bad_usage_or_file, "the input has a quote that's never closed")

@@ -5,13 +5,25 @@ import server/scenarios {
 
 // The stand-in reads lines such as "ann,3", and prints each key's values in the order that it got
 // them, as in "ann,3+1". The command "bracket" marks its results, and a few others misbehave.
+// After "headed", it insists on the header "name,n", and prints that or the command's last word.
 fn fake_shell() -> u8 {
-  [_, command] = Env.args() else panic("sh gets -c and a command line")
+  [_, command_line] = Env.args() else panic("sh gets -c and a command line")
+  words = command_line.words().list()
+  is_headed = words[0] == "headed"
+  command = words[Int(is_headed)]
   input = io.read_stdin() catch _ { return 1 }
   if command == "fail" { return 3 }
+  if command == "silent" { return 0 }
+
+  text = input.utf8_lossy()
+  lines = text.lines()
+  if is_headed {
+    if lines.first() != "name,n" { return 9 }
+    Console.print(words.get(2) else "name,n")
+  }
 
   var values = Map<Text, List<Text>>()
-  for line in input.utf8_lossy().lines() {
+  for line in lines[Int(is_headed)..] {
     (key, value) = line.cut(',')
     values.get_or_insert(key, []).push(value else "")
   }
@@ -221,14 +233,17 @@ test "--skip-header lets the key be chosen by name" with scenarios {
 
 test "a name needs a header" with scenarios {
   with_tool(() => {
-    expect run_command("-r fail -k 1,name") == bad_option("a name in --key needs --skip-header")
+    expect run_command("-r fail -k 1,name")
+      == bad_option("a name in --key needs --header or --skip-header")
+    expect run_command("-r fail --result-key name {each("", "--skip-header")}")
+      == bad_option("a name in --result-key needs --header")
   })
 }
 
 test "a name that the input's header lacks or repeats exits with 2, even with no records"
     with scenarios {
   with_tool(() => {
-    options = "--csv --skip-header -k month,Customer -r fail"
+    options = "--csv {each("--header", "--skip-header")} -k month,Customer -r fail"
     rest = each("", "\n", "\njan,1,acme\n")
     expect run_command(options, input: "month,amount,customer{rest}")
       == refusal(2, `the input's header has no column named "Customer"`)
@@ -239,8 +254,59 @@ test "a name that the input's header lacks or repeats exits with 2, even with no
 
 test "a wholly empty input has no header to look in" with scenarios {
   with_tool(() => {
-    expect run_command("--skip-header -k name -r fail", input: each("", "\u{feff}"))
+    expect run_command(
+      "{each("--header", "--skip-header")} -k name -r fail",
+      input: each("", "\u{feff}"),
+    ) == CommandResult { stderr: "no records\n" }
+  })
+}
+
+const headed = "name,n\n" + skewed
+
+test "the results come under one header, which counts nowhere in the report" with scenarios {
+  with_tool(() => {
+    result = run_command("-d, -j2 --header -k name --result-key name -r 'headed join'", headed)
+    expect result.exit_code == 0 and result.stdout == "name,n\nbob,1+2+4+5\nann,3\n"
+    expect result.stderr == run_command("-d, -j2 -r join", skewed).stderr
+  })
+}
+
+test "the combiner gets the header too, and --out has summarizer 1's" with scenarios {
+  with_tool(() => {
+    commands = `-r 'headed join' -c 'headed bracket "name",n'`
+    expect run_command("-q --csv -j2 --hot-after 2 --header -o out {commands}", headed)
+      == CommandResult {}
+    expect read_file("out") == "name,n\nbob,(1+2+5+4)\nann,3\n"
+  })
+}
+
+test "a header with no records starts nothing, and gives no output" with scenarios {
+  with_tool(() => {
+    expect run_command("--csv --header -k customer -r fail", input: "note,note,customer\n")
       == CommandResult { stderr: "no records\n" }
+  })
+}
+
+test "a command's header that's missing, differs or lacks a name gives no results" with scenarios {
+  with_tool(() => {
+    options = "-d, -j2 --hot-after 2 --header -r 'headed join'"
+    expect run_command("{options} -c silent", headed)
+      == refusal(1, "the combiner printed no header")
+    expect run_command("{options} -j1 -r silent", headed)
+      == refusal(1, "summarizer 1 printed no header")
+    expect run_command("{options} -c 'headed join n,name'", headed)
+      == refusal(1, `the combiner printed the header "n,name", but summarizer 1 printed "name,n"`)
+    expect run_command("{options} -j1 --result-key Name", headed)
+      == refusal(1, `summarizer 1's header has no column named "Name"`)
+    expect run_command("{options} --result-key name -c 'headed join name,name'", headed)
+      == refusal(1, `the combiner's header has more than one column named "name"`)
+  })
+}
+
+test "--header can't go with --skip-header" with scenarios {
+  with_tool(() => {
+    expect run_command("in -r fail --header --skip-header")
+      == bad_option("--header and --skip-header can't be used together")
   })
 }
 

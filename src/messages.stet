@@ -1,6 +1,7 @@
 // Words the reasons why a run failed. People count children from 1.
 import codec
 import ./columns { BadName }
+import ./headers { BadHeader }
 import ./job { CommandFailed, OutputCutShort }
 import ./keys
 import ./ledger { Mistake, Role }
@@ -45,6 +46,16 @@ pub fn for_mistake(mistake: Mistake, key_width: Size) -> Text {
 pub fn for_name(whose: Str, bad: BadName) -> Text {
   problem = if bad.is_repeated { "more than one column" } else { "no column" }
   "{whose}'s header has {problem} named \"{printable(bad.name)}\""
+}
+
+pub fn for_header(bad: BadHeader) -> Text {
+  who = name_of(bad.role)
+  match bad.fault {
+    :missing => "{who} printed no header"
+    :bad_name(name) => for_name(who, name)
+    :differs(line, other, other_line) =>
+      "{who} printed the header {quoted(line)}, but {name_of(other)} printed {quoted(other_line)}"
+  }
 }
 
 pub fn for_output(cut_short: OutputCutShort) -> Text {

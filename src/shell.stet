@@ -19,11 +19,13 @@ pub type Trouble =
   | interrupted
 
 // Runs the command to its end, and succeeds only if it read all of its input and exited with 0.
+// Its input begins with `header`, which may be empty.
 // `next_input` waits for more input, and returns none at the end of it, or if it's canceled.
 // Returns the CPU time of the command's processes, if the system reports it.
 pub fn run<E>(
   line: Str,
   variables: [exec.Variable],
+  header: [u8],
   next_input: concurrent fn() -> List<u8>?,
   handle_output: fn([u8]) fails E,
 ) -> Duration? {
@@ -53,7 +55,7 @@ pub fn run<E>(
     () => drain(output, handle_output),
     () => {
       (trouble, wrote_everything) =
-        tasks.race(() => wait_for_end(child), () => feed(write_end, next_input))
+        tasks.race(() => wait_for_end(child), () => feed(write_end, header, next_input))
       if trouble is some(cause) { fail cause }
       if not (wrote_everything and is_used_up(read_end)) { fail Trouble.unread_input }
     },
@@ -87,9 +89,10 @@ fn start(line: Str, variables: [exec.Variable], input: net.Conn) -> exec.Child {
 }
 
 // Returns once it's canceled, and says whether it had written all of the input by then.
-fn feed(pipe: net.Conn, next_input: concurrent fn() -> List<u8>?) -> Bool {
+fn feed(pipe: net.Conn, header: [u8], next_input: concurrent fn() -> List<u8>?) -> Bool {
+  // The read end is open, so only a cancel can stop a write.
+  if not header.is_empty() and Net.write(pipe, header) is not :sent { return false }
   while next_input() is some(bytes) {
-    // The read end is open, so only a cancel can stop a write.
     if Net.write(pipe, bytes) is not :sent { return false }
   }
 

@@ -14,7 +14,7 @@ fn play(script: Script, input: [Text]) -> Text {
   var chunks = Chunks {}, printed = ""
   for chunk in input { chunks.left.push_back(chunk) }
   with Input = take chunks {
-    _ = run("total", [], () => Input.next(), chunk => printed.add(chunk.utf8_lossy()))
+    _ = run("total", [], [], () => Input.next(), chunk => printed.add(chunk.utf8_lossy()))
   }
 
   printed
@@ -62,7 +62,7 @@ test "a command that's interrupted as it starts gets its time to clean up" {
   with Exec = SlowStarts {}, Input = Chunks {} {
     expect tasks.limit_waits(
       500ms,
-      () => run("total", [], () => Input.next(), _ => {}),
+      () => run("total", [], [], () => Input.next(), _ => {}),
     ) fails Trouble.interrupted
   }
 

@@ -1,0 +1,86 @@
+// Holds the header that each of the user's commands printed, and checks that they agree.
+import ./columns { BadName, Keying }
+import ./ledger { Role }
+import ./records { Layout }
+
+pub type Fault =
+  | missing
+  | bad_name(BadName)
+  | differs(line: List<u8>, other: Role, other_line: List<u8>)
+
+pub data BadHeader { role: Role, fault: Fault }
+
+pub data Header { line: List<u8>, layout: Layout }
+
+pub type Headers { pub readonly keying: Keying, pub readonly printed: Map<Role, Header> }
+  claim if @keying is :fixed(_) { @printed.is_empty() }
+
+  // They all have the same names, in the same order.
+  claim every _, one in @printed {
+    every _, other in @printed {
+      @keying.format().names_of(one.line) == @keying.format().names_of(other.line)
+    }
+  }
+
+  // A command's results are read by the columns that were chosen, in its own header.
+  claim every _, header in @printed {
+    @keying is :from_header(choice)
+      and choice.is_met(choice.format.names_of(header.line), header.layout)
+  }
+
+pub fn Headers.new(keying: Keying) -> Headers {
+  claim result.keying == keying and result.printed.is_empty()
+
+  Headers { keying, printed: Map() }
+}
+
+// Where the keys are in this command's results. It's none while the command still owes its header.
+pub fn Headers.layout_for(self, role: Role) -> read Layout? {
+  match @keying {
+    :fixed(layout) => layout
+    :from_header(_) => (try @printed.get(role)).layout
+  }
+}
+
+// Files the first line that a command printed.
+pub fn Headers.add(edit self, role: Role, line: [u8]) fails BadHeader {
+  require @layout_for(role) is none
+
+  // It's accepted just if it has the chosen columns, and the names of all that came before it.
+  spec names = (old @keying).format().names_of(line)
+  claim if succeeds { @printed.get(role) is some(header) and header.line == line }
+  claim if fails {
+    identical(self, old self)
+      and (@printed.any((_, other) => @keying.format().names_of(other.line) != names)
+        or (@keying is :from_header(choice)
+          and every layout: Layout { not choice.is_met(names, layout) }))
+  }
+
+  claim @keying == old @keying
+  claim every other: Role {
+    other == role or @printed.get(other) == (old @printed).get(other)
+  }
+
+  :from_header(choice) = @keying else panic("a command owes a header only if there are headers")
+  own_names = choice.format.names(line)
+  layout = choice.layout(own_names) catch bad { fail BadHeader { role, fault: :bad_name(bad) } }
+  if not @printed.is_empty() {
+    // Any would do, since they agree, but summarizer 1's is the one that the user would have seen.
+    at = @printed.position(:summarizer(0)) else 0
+    earlier = @printed.value_at(at).line
+    if choice.format.names(earlier) != own_names {
+      fail BadHeader { role, fault: :differs(line, @printed.key_at(at), earlier) }
+    }
+  }
+
+  @printed.put(role, Header { line, layout })
+}
+
+// What goes before the subtotals, and before the results: summarizer 1's header as it was printed,
+// and a line feed. It's empty if there are no headers, or if no summarizer ran.
+pub fn Headers.heading(self) -> List<u8> {
+  claim result == if @printed.get(:summarizer(0)) is some(first) { first.line + ['\n'] } else { [] }
+
+  first = @printed.get(:summarizer(0)) else return []
+  concat([first.line, "\n"])
+}
