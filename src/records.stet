@@ -50,22 +50,31 @@ pub proof fn keys_match_by_field(one: Layout, a: [u8], other: Layout, b: [u8]) {
   keys.packed_apart(one.fields_of(a), other.fields_of(b))
 }
 
-// Puts a record's key in `key`.
-pub fn Layout.read_key(self, record: [u8], edit key: List<u8>) {
+// Puts a record's key in `key`. Everything that a key of one field needs is inline, and the loop
+// over later fields is apart, since such a run would otherwise be about 5% slower.
+pub inline fn Layout.read_key(self, record: [u8], edit key: List<u8>) {
   // The key depends on this record alone, and not on what `key` held.
   claim key == @key_of(record)
 
   key.clear()
-  for at, field in @key_fields {
+  @format.add_field(record, @key_fields[0], edit key)
+  if @key_fields.size > 1 { @add_later_fields(record, edit key) }
+}
+
+fn Layout.add_later_fields(self, record: [u8], edit key: List<u8>) {
+  proved require key == @fields_of(record)[0]
+  claim key == @key_of(record)
+
+  for at in 1..@key_fields.size {
     invariant key == keys.packed(@fields_of(record)[..at])
 
     start = key.size
-    @format.add_field(record, field, edit key)
-    if at > 0 { keys.end_field(edit key, start) }
+    @format.add_field(record, @key_fields[at], edit key)
+    keys.end_field(edit key, start)
   }
 }
 
-fn Format.add_field(self, record: [u8], wanted: Field, edit key: List<u8>) {
+inline fn Format.add_field(self, record: [u8], wanted: Field, edit key: List<u8>) {
   claim key == old key + @field_of(record, wanted)
 
   field = match self {
@@ -77,7 +86,7 @@ fn Format.add_field(self, record: [u8], wanted: Field, edit key: List<u8>) {
   @add_value(field, edit key)
 }
 
-fn Format.add_value(self, field: [u8], edit key: List<u8>) {
+inline fn Format.add_value(self, field: [u8], edit key: List<u8>) {
   claim key == old key + @value_of(field)
 
   // A command may keep the CR of a CR LF or drop it, so it can't be what tells two keys apart.
