@@ -14,6 +14,7 @@ fn fake_shell() -> u8 {
   input = io.read_stdin() catch _ { return 1 }
   if command == "fail" { return 3 }
   if command == "silent" { return 0 }
+  if command is "monthly" | "merge" { return fake_monthly(input.utf8_lossy(), command == "merge") }
 
   text = input.utf8_lossy()
   lines = text.lines()
@@ -41,6 +42,22 @@ fn fake_shell() -> u8 {
 
   if command == "quote" { Console.print("\"") }
   if command == "repeat" { Console.print("ann,0") }
+  0
+}
+
+// The same for a table, with a key of two columns. It can be the summarizer or the combiner.
+fn fake_monthly(input: Str, is_combiner: Bool) -> u8 {
+  lines = input.lines()
+  if lines.first() != (if is_combiner { "who,when,all" } else { "n,when,who" }) { return 9 }
+  var values = Map<Text, List<Text>>()
+  for line in lines[1..] {
+    cells = line.split(',').list()
+    (who, value) = if is_combiner { (cells[0], cells[2]) } else { (cells[2], cells[0]) }
+    values.get_or_insert("{who},{cells[1]}", []).push(value)
+  }
+
+  Console.print("who,when,all")
+  for key, list in values { Console.print("{key},{list.join("+")}") }
   0
 }
 
@@ -339,7 +356,7 @@ fn input_for(customers: [Customer]) -> Text {
 fn with_values_sorted(output: Str) -> Text {
   var sorted = ""
   for line in output.lines() {
-    (key, some(values)) = line.cut(',') else panic("a result has two fields")
+    (key, some(values)) = line.cut_last(',') else panic("a result has a key and values")
     in_order = values.split('+').list().sorted_by(value => (value.size, value))
     sorted.add("{key},{in_order.join("+")}\n")
   }
@@ -359,18 +376,78 @@ test "the results are those of one copy" (customers: List<Customer>, jobs: FewCh
   })
 }
 
+fn expect_right_or_nothing(result: CommandResult, right: Str) {
+  if result.exit_code == 0 {
+    expect result.stdout == right
+  } else if result.exit_code == 137 or result.stderr.contains("\"standard output\"") {
+    // What was printed before a kill, or before the output broke, can't be taken back.
+    expect right.starts_with(result.stdout)
+  } else {
+    expect result.stdout == ""
+  }
+}
+
 test "whatever fails, and in whatever order, no result is ever wrong" with scenarios {
   input = input_for([:bob, :bob, :bob, :ann, :bob, :cy, :bob, :ann])
   right = "bob,0+1+6+2+4\nann,3+7\ncy,5\n"
   with_tool(() => {
     result = simulate(() => run_command("-q -d, -j3 --hot-after 2 -r join -c join", input))
-    if result.exit_code == 0 {
-      expect result.stdout == right
-    } else if result.exit_code == 137 or result.stderr.contains("\"standard output\"") {
-      // What was printed before a kill, or before the output broke, can't be taken back.
-      expect right.starts_with(result.stdout)
-    } else {
-      expect result.stdout == ""
+    expect_right_or_nothing(result, right)
+  })
+}
+
+// Some pairs of these join up to the same text, and one pair is the header's own.
+table Cell | text: Str {
+  empty    | ""
+  wh       | "wh"
+  en       | "en"
+  who      | "who"
+  when     | "when"
+}
+
+// Each row's first value is its position.
+fn table_for(rows: [(Cell, Cell)]) -> Text {
+  var input = "n,when,who\n"
+  for at, (who, when) in rows { input.add("{at},{when.text},{who.text}\n") }
+  input
+}
+
+fn one_monthly_copy(rows: [(Cell, Cell)]) -> Text {
+  var output = if rows.is_empty() { "" } else { "who,when,all\n" }
+  for first, row in rows {
+    if rows[..first].has(row) { continue }
+    var values = List<Text>()
+    for at, other in rows {
+      if other == row { values.push("{at}") }
     }
+
+    output.add("{row.0.text},{row.1.text},{values.join("+")}\n")
+  }
+
+  output
+}
+
+const monthly = "-d, --header -k who,2 --result-key 1,when --hot-after 2 -r monthly"
+
+test "a table's results are those of one copy" (drawn: List<(Cell, Cell)?>, jobs: FewChildren)
+    with scenarios {
+  // One key is far commoner than the rest, so that it's often split.
+  rows = drawn.map(row => row else (Cell.who, Cell.when))
+  with_tool(() => {
+    whole = run_command("{monthly} -j{jobs}", input: table_for(rows))
+    expect whole.exit_code == 0 and whole.stdout == one_monthly_copy(rows)
+
+    split = run_command("{monthly} -j{jobs} -c merge", input: table_for(rows))
+    expect split.exit_code == 0 and with_values_sorted(split.stdout) == one_monthly_copy(rows)
+  })
+}
+
+test "whatever fails, a table's results are right and under one header, or there are none"
+    with scenarios {
+  input = "n,when,who\n0,jan,bob\n1,jan,bob\n2,jan,bob\n3,feb,bob\n4,jan,bob\n5,jan,ann\n"
+  right = "who,when,all\nbob,jan,0+1+2+4\nbob,feb,3\nann,jan,5\n"
+  with_tool(() => {
+    result = simulate(() => run_command("-q -j3 {monthly} -c merge", input))
+    expect_right_or_nothing(result, right)
   })
 }

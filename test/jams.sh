@@ -31,6 +31,17 @@ check 'tac | uniq' uniq
 check 'head -c 1000000 /dev/zero >&2; uniq' 'head -c 1000000 /dev/zero >&2; uniq'
 test "$(wc -c < err)" = 3000000
 
+# A header may be more than a pipe or a batch holds. Each command prints it as it reads, or only
+# after it has read everything.
+seq 100000 | sed 's/^/column/' | paste -sd, > header
+cat header wide > table
+cat header expected > headed
+for command in uniq 'tac | tac | uniq'; do
+  timeout 60 "$PROGRAM" table -q --csv -j2 --hot-after 2 --header -k column1,column100000 \
+    --result-key column1,3 -r "$command" -c "tee got | $command" | cmp headed -
+  cat header all_subtotals | cmp - got
+done
+
 # A summarizer may print before it reads too, though only for a key that it has been dealt.
 sed -i '/^a/!d' wide expected
 check 'cat expected; cat > /dev/null' uniq

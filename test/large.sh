@@ -26,4 +26,6 @@ test "$(wc -l < out)" = 501
 if [ "$(ulimit -Hn)" = unlimited ] || [ "$(ulimit -Hn)" -ge 10000 ]; then
   seq 100000 > numbers
   "$PROGRAM" numbers -q -j1024 -r cat | cmp numbers -
+  sed '1i name' numbers > table
+  "$PROGRAM" table -q -j1024 --header -k name,2 -r cat | cmp table -
 fi

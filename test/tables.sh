@@ -90,6 +90,18 @@ for slow in 1 2; do
     $monthly -r "$late"' | sed "$((SAMEKEY_CHILD == 2 ? 1 : 9))s/parts/\"&\"/"' -c 'awk -f merge.awk'
 done
 
+# A bad header stops the other commands at once, and leaves --out alone.
+echo old > saved
+check 1 '' 'no column named "total"' $monthly --result-key total,month -o saved -r '
+  if [ $SAMEKEY_CHILD = 2 ]; then echo $$ > pid; exec sleep 60; fi
+  while [ ! -s pid ]; do sleep 0.1; done; cat'
+has_ended pid || fail "summarizer 2 is still running"
+test "$(cat saved)" = old
+
+# A name that the input lacks is noticed before any command starts.
+check 2 '' '"Customer"' $monthly -k month,Customer -r 'touch started'
+test ! -e started
+
 # A command that prints only results, or its header twice, fails the run.
 check 1 '' 'no result' $monthly -j 1 -r 'awk -f monthly.awk | sed 1d'
 check 1 '' 'key "customer", "month"' $monthly -r 'awk -f monthly.awk | sed 1p'
