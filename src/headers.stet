@@ -36,6 +36,9 @@ pub fn Headers.new(keying: Keying) -> Headers {
 
 // Where the keys are in this command's results. It's none while the command still owes its header.
 pub fn Headers.layout_for(self, role: Role) -> read Layout? {
+  claim if @keying is :fixed(layout) { result == layout }
+  claim if @keying is :from_header(_) { result == @printed.get(role)?.layout }
+
   match @keying {
     :fixed(layout) => layout
     :from_header(_) => (try @printed.get(role)).layout

@@ -75,6 +75,7 @@ type State {
 
   // Only the very first record can be a header, and only if the plan says that there is one.
   claim if @keying is :from_header(_) { @keying == @plan.records and @dealer.router.total == 0 }
+  claim if @plan.records is :fixed(_) { @keying == @plan.records }
   claim every method except [deal, finish] {
     @keying == old @keying and @input_header == old @input_header
   }
@@ -185,6 +186,8 @@ fn State.take_subtotals(edit self) -> List<u8>? {
 
 // What a command's input begins with.
 fn State.header_for(self, role: Role) -> List<u8> {
+  claim result == if role is :combiner { @headers.heading() } else { @input_header }
+
   match role {
     :summarizer(_) => @input_header
     :combiner => @headers.heading()
@@ -370,7 +373,7 @@ fn deal_input(edit input: io.Reader, format: Format) {
 }
 
 fn deal_all(records: [[u8]]) {
-  claim dealt() == joined(records)
+  claim if succeeds { dealt() == joined(records) }
 
   for record in records { Job.deal(record) }
 }
