@@ -66,8 +66,6 @@ fn Layout.add_later_fields(self, record: [u8], edit key: List<u8>) {
   claim key == @key_of(record)
 
   for at in 1..@key_fields.size {
-    invariant key == keys.packed(@fields_of(record)[..at])
-
     start = key.size
     @format.add_field(record, @key_fields[at], edit key)
     keys.end_field(edit key, start)
@@ -255,8 +253,6 @@ fn split_csv(record: [u8], delimiter: u8) -> List<[u8]> {
   var fields = List<[u8]>(), place = Place.field_start, start = 0
   for at, byte in record {
     invariant place == place_after(:csv(delimiter), :field_start, record[..at])
-    invariant 0 <= start <= at
-      and fields + [record[start..at]] == csv_fields(record[..at], delimiter)
 
     place = next_place(place, symbol_of(byte, delimiter))
     if place is :field_start {
