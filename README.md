@@ -27,6 +27,31 @@ And the second is:
     100,000 records, 8 keys; the busiest child had 1.00 times its fair share
     split key "acme": 50,000 records (50.0%) over 4 children, then combined
 
+## Tables
+
+With `--header`, your commands can read columns by name, and so can `--key`. This totals by customer and month:
+
+    printf '%s\n' month,amount,customer jan,1,acme feb,10,acme jan,2,acme jan,7,bo > monthly.csv
+    cat > monthly.awk <<'END'
+    BEGIN { FS = OFS = "," }
+    NR == 1 { for (i = 1; i <= NF; i++) at[$i] = i; print "customer,month,amount"; next }
+    { sum[$at["customer"] FS $at["month"]] += $at["amount"] }
+    END { for (key in sum) print key, sum[key] }
+    END
+
+    samekey monthly.csv --csv --header -k customer,month -r 'awk -f monthly.awk' -c 'awk -f monthly.awk'
+
+It prints:
+
+    customer,month,amount
+    acme,jan,3
+    acme,feb,10
+    bo,jan,7
+
+- **Headers.** With `--header`, the first record names the columns. It counts nowhere in the report, and each summarizer gets it once, unchanged, before its records. Each command has to print a header of its own before its results, and they must all have the same names in the same order. The combiner gets summarizer 1's before the subtotals, and the output begins with it. With no records, the output is empty.
+- **Names.** `--key` takes names from the input's header, given `--header` or `--skip-header`. `--result-key` takes them from your commands' header, given `--header`. A chosen name has to be there exactly once. CSV quotes and a final carriage return aren't part of a name, and case and spaces are. Whatever is all digits is a field's number, so a column whose name is all digits or has a comma can be chosen only by number.
+- **Several columns.** Both options take a list, as in `--key customer,3`, and the two lists must be equally long. Keys are the same just when they match field by field, in the order listed. The report and the messages show such a key as `"acme", "jan"`.
+
 ## Options
 
 | Option | Meaning |
@@ -35,16 +60,17 @@ And the second is:
 | `-r`, `--run COMMAND` | The summarizer. |
 | `-c`, `--combine COMMAND` | The combiner. Without one, no key is split. |
 | `-j`, `--jobs N` | How many summarizers, from 1 to 1,024. The default is one for each CPU. |
-| `-k`, `--key N` | Which field of a record is its key. The default is 1. |
+| `-k`, `--key FIELDS` | Which fields of a record are its key: numbers from 1 or names, with commas between them. The default is 1. |
 | `-d`, `--delimiter D` | One character, or `blanks` for runs of spaces and tabs. The default is a tab. |
-| `--result-key N`, `--result-delimiter D` | The same for the lines that your commands print. The defaults are field 1 and the records' delimiter. |
+| `--result-key FIELDS`, `--result-delimiter D` | The same for the lines that your commands print. The defaults are fields 1 to N, if `--key` lists N, and the records' delimiter. |
 | `--csv` | A field in double quotes may hold delimiters and line breaks. The default delimiter is then a comma. |
-| `--skip-header` | Drop the first line. |
+| `--header` | The first line is a header. Your commands get one and print one, and the results have one. |
+| `--skip-header` | The first line is a header, which no command gets. It can't be used with `--header`. |
 | `--hot-after N` | How many records a key needs before it can be hot. The default is 1,000. |
 | `-o`, `--out FILE` | Save the results here. The file is replaced only by a run that succeeds. |
 | `-q`, `--quiet` | Leave out the report. |
 
-It exits with 1 if one of your commands fails or prints the wrong keys, and with 2 for a bad option, input or output. Nothing is printed until every result has been checked.
+It exits with 1 if one of your commands fails or prints the wrong keys or header, and with 2 for a bad option, input or output. Nothing is printed until every result has been checked.
 
 ## Your commands
 
@@ -55,7 +81,7 @@ Both are run by `sh -c`, and must read all of their input and exit with 0. A pip
 
 A key is **hot** when, going by the records so far, it has at least `--hot-after` records, it has over half of a child's fair share, and its child is more than a quarter over that share. With a combiner, its records then go to whichever child has had the fewest. That can also split a key that's only common at the start, as in a sorted file.
 
-The input is streamed, but every key and its result stay in memory, at about 170 bytes for a short one. One core does the routing, at around 5 million records a second on the machine where it was written, so the heavier the summarizer, the more there is to gain.
+The input is streamed, but every key and its result stay in memory, at about 170 bytes for a short one. One core does the routing, at around 5 million records a second on the machine where it was written, so the heavier the summarizer, the more there is to gain. A record is scanned from its start for each key field, so a key of dozens of columns is far slower.
 
 ## What's proved, and what's tested
 
@@ -64,20 +90,22 @@ The numbers are those of the rules in NOTES.md.
 Proved, for every input:
 
 - **Reading (1).** The records that are passed on to be dealt add up to the input, byte for byte and in order, apart from a byte-order mark and a missing last line feed. None is a part of a record, or several. This supposes that the input doesn't change while it's read.
-- **Keys (2).** A record's key is its chosen field, less a final carriage return and then any CSV quotes, in all three formats. It depends on nothing but that record.
-- **Dealing (1, 2).** Only the first record is ever dropped, and only if the run has a header. Each other one is added, unchanged, to the end of exactly one child's queue. Taking a queue's contents empties it, and a child's task takes only from its own.
+- **Keys (2, 9).** A record's key is made of its chosen fields, each less a final carriage return and then any CSV quotes, in all three formats. It depends on nothing else in the input, once the fields are chosen. Two keys with as many fields are the same just if they match field by field.
+- **Names (8, 9).** A header's names are read as a key's fields are. A chosen name stands for the one column that has it, and is refused just if there's none or more than one.
+- **Dealing (1, 2, 8).** If the run has a header, the first record isn't dealt. Each other one is added, unchanged, to the end of exactly one child's queue. Taking a queue's contents empties it, and a child's task takes only from its own.
 - **Splitting (2, 3).** Without a combiner no key is ever split, and each record is dealt to the child that got its key's first. A key is first split only when it's hot, and some other child has then had fewer records.
-- **Filing (4, 5).** A line is filed under its own key and the command that printed it. It's accepted just if it's that command's first for the key, and the command is a child that was dealt some of the key, or is the combiner and the key was split.
+- **Headers (8).** With `--header`, a command's first line is kept as its header, and never filed as a result or a subtotal. The headers that are kept all have the same names in the same order, and a command that ends without one fails the run. The header that's handed over for a summarizer is the input's, unchanged, and the one for the combiner is summarizer 1's.
+- **Filing (4, 5).** Any other line is filed under its own key and the command that printed it. It's accepted just if it's that command's first for the key, and the command is a child that was dealt some of the key, or is the combiner and the key was split.
 - **Combining (4).** What's gathered for the combiner is one line from each child that was dealt some of each split key, with each key's lines together, and nothing else. If one is missing, gathering fails.
 - **Results (4, 5).** The list of results has one line for each key: the combiner's if the key was split, and otherwise its one child's. If one is missing, there's no list. Without `--out`, nothing is printed until there is one, the whole input has been dealt, and every command that ran has exited with 0.
 - **Stopping (7).** One function runs all the commands. It starts each as a tree of processes, and tells the system to stop any that it hasn't seen exit with 0.
 
 The proofs stop at the options, the pipes and the output. These are only tested:
 
-- **Against a model, on drawn inputs and in simulations:** turning the options into a plan; opening the input; starting one task for each child; moving the queues, subtotals and printed lines through the pipes; writing out the results; and that `--out` is all or nothing. The report has fixed examples.
+- **Against a model, on drawn inputs and in simulations:** turning the options into a plan; opening the input; starting one task for each child; moving the headers, queues, subtotals and printed lines through the pipes; that summarizer 1 runs whenever there's a record; writing out its header and the results; and that `--out` is all or nothing. The report and the messages, and how they show a key, have fixed examples.
 - **Against another CSV writer:** where a CSV quote opens and closes. The code and its claims share that table, so on its own it's proved right only for CSV with no quotes.
 - **With real files:** that `--out` is refused if it's the input, whether that's named, linked or redirected.
-- **With real processes (6):** that nothing jams when a summarizer or the combiner prints more than a pipe holds, before, while or after it reads.
+- **With real processes (6):** that nothing jams when a summarizer or the combiner prints more than a pipe holds, before, while or after it reads, or when a header is that long.
 - **With real processes (7):** that no command outlives the run, after a failure, a child that can't be started, a read of the terminal, or SIGHUP, SIGINT, SIGQUIT, SIGTERM, SIGXCPU or SIGKILL while either kind of command runs. The same goes for a process that outlasts its shell.
 
 Checked on every run: that your commands exit with 0, leave no input in their pipe and leave no process running. Nothing can check that their arithmetic is right.

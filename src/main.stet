@@ -26,13 +26,20 @@ const stop_signals: List<unix.SignalKind> = [:hup, :int, :quit, :term, :xcpu]
 claim never uses programs except [shell.run]
 
 // Spreads records among copies of a summarizer by key, and prints one result for each key.
+//
+// FIELDS is a list, with commas, of numbers from 1 and names from a header. A name that's all
+// digits or has a comma can be chosen only by number.
+//
+// To total a table whose header is customer,month,amount by its first two columns:
+//   samekey sales.csv --csv --header -k customer,month -r 'awk -F, -v OFS=, "
+//     NR == 1 { print; next } { sum[\$1 FS \$2] += \$3 } END { for (k in sum) print k, sum[k] }"'
 data Options {
   file: cli.FileOrDash?,  // the records, one on each line (default: standard input)
   run: Text,  // the summarizer: a shell command that prints a line for each key
   combine: Text?,  // a shell command that merges a key's results; lets hot keys be split
   hot_after: RecordCount = 1000,  // how many records a key needs before it can be hot
   jobs: ChildCount?,  // how many copies to run (default: one for each CPU)
-  key: Text = "1",  // which fields of a record are its key, by number or name, as in customer,3
+  key: Text = "1",  // which fields of a record are its key, as in customer,3
   result_key: Text?,  // the same, for results (default: as many fields, from the first on)
   delimiter: Delimiter?,  // between fields: a character, or "blanks" (default: a tab)
   result_delimiter: Delimiter?,  // the same, for results (default: as for records)

@@ -105,3 +105,9 @@ test ! -e started
 # A command that prints only results, or its header twice, fails the run.
 check 1 '' 'no result' $monthly -j 1 -r 'awk -f monthly.awk | sed 1d'
 check 1 '' 'key "customer", "month"' $monthly -r 'awk -f monthly.awk | sed 1p'
+
+# The example in the help works as it's written.
+printf '%s\n' customer,month,amount acme,jan,1 acme,feb,10 acme,jan,2 > sales.csv
+samekey() { check 0 'customer,month,amount\nacme,jan,3\nacme,feb,10\n' '2 keys' "$@"; }
+example=$("$PROGRAM" --help | grep -A1 'samekey sales.csv')
+eval "$example"
