@@ -7,7 +7,7 @@ import ./columns { BadName, Keying }
 import ./dealer { Dealer, is_dealt }
 import ./headers { BadHeader, Headers }
 import ./ledger { Ledger, Mistake, Role }
-import ./records { Format, Splitter, is_one_record, joined }
+import ./records { Format, Layout, Splitter, is_one_record, joined }
 import ./router { ChildCount, Policy, RecordCount, Route, Router }
 import ./shell
 
@@ -117,6 +117,11 @@ fn State.deal(edit self, record: [u8]) fails BadName {
     :fixed(layout) => succeeds and @keying == old @keying and any child in 0..@plan.children {
       is_dealt(old @dealer, @dealer, layout.key_of(record), record, child)
     }
+  }
+
+  // A header is refused only if it doesn't have the chosen columns.
+  claim if fails and old @keying is :from_header(choice) {
+    every layout: Layout { not choice.is_met(choice.format.names_of(record), layout) }
   }
 
   // Only the header is kept for the summarizers, unchanged, and only if they're to get it.
