@@ -1,7 +1,7 @@
 # Notes
 
 ## Open questions about the spec
-None.
+1. What if the files' headers differ? The ticket doesn't say. With `--header`, a summarizer gets just one header and its records unchanged, so a file with other names, or another order, exits with 2. With `--skip-header`, a header has only ever been used to find the names in `--key`, so a file is refused only if it lacks one of those or has it in another column. So if two other columns change places, that isn't noticed. Should `--skip-header` insist on the same names too? That would also refuse files whose first line is a title with the date.
 
 ## Rules that must always hold
 1. Each of my records goes to exactly one summarizer, unchanged.
@@ -13,8 +13,9 @@ None.
 7. When the run is over, however it ended, none of my commands is still running.
 8. With `--header`, my results come under exactly one header, which every command agreed on. No header is ever taken for a record, a subtotal or a result.
 9. Records that differ in any key field are never treated as one key, and records that match in all of them always are.
+10. Every file that I name is read to its end, in the order in which I named them, or I get an error and no results.
 
-Rules 1 to 7 also hold with headers, and with keys of several columns.
+Rules 1 to 7 also hold with headers, and with keys of several columns. Rules 1 to 9 also hold with several files.
 
 ## Other rules
 - A key's fields are compared one by one and byte for byte, after each has lost a final carriage return and then its CSV quotes. So a carriage return inside quotes stays. Case and spaces count.
@@ -24,12 +25,14 @@ Rules 1 to 7 also hold with headers, and with keys of several columns.
 - Only spaces and tabs are `blanks`, and those at the start of a record don't make a field.
 - A field that a record lacks is empty, and a blank line is a record that lacks them all.
 - A summarizer that leaves a key out, or prints it twice, fails the run. So a filter, such as "only totals over 100", has to come after this program.
-- A last record with no line feed gets one. A byte-order mark at the start of the input is dropped.
-- With `--csv`, a quote is special only in a field that begins with one, and one that's never closed fails the run. Fields that are separated by `blanks` are never quoted.
+- Each file is complete in itself, and no record runs on into the next. Its last record gets a line feed if it has none, a byte-order mark at its start is dropped, and if the run has headers, its first record is one. A file that's empty, or has only that mark, needs no header. One that has only a header still has to agree with the others.
+- With `--csv`, a quote is special only in a field that begins with one, and one that isn't closed in its own file fails the run. Fields that are separated by `blanks` are never quoted.
 - New keys go to the children in turn, so the same input and options always give the same routing.
 - A child starts at its first record. With fewer keys than children, some may never start.
 - At the first failure, or at SIGHUP, SIGINT, SIGQUIT, SIGTERM or SIGXCPU, the commands get SIGTERM, and SIGKILL two seconds later. A command that failed is stopped first, and then the others. If this program is killed, so are they, and `--out`'s hidden temporary file stays.
 - A command fails the run if a process of its own outlasts its shell by a second, and that process is then stopped in the same way. It also fails the run if it reads from the terminal. What it writes to standard error is passed through.
 - Commands get only the standard three descriptors, so `3> log` doesn't reach them. They aren't cut off from the terminal, so under `stty tostop` a warning on standard error fails the run.
-- A file is read up to the size that it had at the start. If it gets shorter, the run fails.
-- `--out` can't be the input, though that can't be seen through a pipe. If the reader of standard output goes away, the exit code is 141, with no message.
+- A file is read up to the size that it has when its turn comes. If it's gone by then, is shorter than at the start of the run, or gets shorter while it's read, the run fails.
+- A folder, or a file that can't be opened, is refused before any command starts. A pipe or a device isn't opened until its turn.
+- A message about a file's header or quotes names the file if there are several, and otherwise calls it "the input".
+- `--out` can't be any of the inputs, though that can't be seen through a pipe. If the reader of standard output goes away, the exit code is 141, with no message.
