@@ -6,6 +6,7 @@ import tasks
 import ./columns { BadName, Keying }
 import ./dealer { Dealer, is_dealt }
 import ./headers { BadHeader, Headers }
+import ./inputs { Input }
 import ./ledger { Ledger, Mistake, Role }
 import ./records { Format, Layout, Splitter, is_one_record, joined }
 import ./router { ChildCount, Policy, RecordCount, Route, Router }
@@ -272,10 +273,10 @@ fn State.finish(edit self, take cpu_times: List<Duration?>) -> Outcome {
   Outcome { router: ended.dealer.router, ledger: ended.ledger, headers: ended.headers, cpu_times }
 }
 
-// The first failure stops everything else.
-pub fn run(plan: Plan, edit input: io.Reader) -> Outcome {
+// Reads `input`, and then each of `later`. The first failure stops everything else.
+pub fn run(plan: Plan, edit input: io.Reader, later: [Input]) -> Outcome {
   // There's an outcome only if the whole input was dealt, and every command ended well.
-  claim if succeeds { deal_input returned _ and run_command never failed }
+  claim if succeeds { deal_inputs returned _ and run_command never failed }
 
   // Nothing goes around the functions that have the claims on these calls.
   claim never uses Job.deal except [deal_input]
@@ -293,7 +294,7 @@ pub fn run(plan: Plan, edit input: io.Reader) -> Outcome {
 
   with Job = State.new(plan) {
     (_, cpu_times) = tasks.all(
-      () => deal_input(edit input, plan.records.format()),
+      () => deal_inputs(edit input, later, plan.records.format()),
       () => tasks.map_index(plan.children, child => summarize(plan, Size(child))),
     )
 
@@ -339,6 +340,20 @@ fn skip_byte_order_mark(edit input: io.Reader) {
 // The records that have been dealt so far, in order.
 spec fn dealt() -> [u8] { Job.deal.calls.flat_map(call => call.args.record + ['\n']) }
 
+fn deal_inputs(edit input: io.Reader, later: [Input], format: Format) {
+  claim before Job.deal(_) { Job.end_input never called }
+  claim if succeeds { Job.end_input called }
+
+  deal_input(edit input, format)
+  for next in later {
+    input = next.open()
+    deal_input(edit input, format)
+  }
+
+  Job.end_input()
+}
+
+// Each file is complete in itself, so no record runs on from one into the next.
 fn deal_input(edit input: io.Reader, format: Format) {
   // The records add up to the input, with a line feed at the end if it had none.
   claim never uses files except [files.read]
@@ -349,8 +364,6 @@ fn deal_input(edit input: io.Reader, format: Format) {
   }
 
   claim before Job.deal(record) { is_one_record(format, record) }
-  claim before Job.deal(_) { Job.end_input never called }
-  claim if succeeds { Job.end_input called }
 
   skip_byte_order_mark(edit input)
   var splitter = Splitter.new(format)
@@ -374,7 +387,6 @@ fn deal_input(edit input: io.Reader, format: Format) {
   }
 
   if splitter.finish() is some(record) { Job.deal(record) }
-  Job.end_input()
 }
 
 fn deal_all(records: [[u8]]) {

@@ -7,6 +7,7 @@ import tasks
 import unix
 import ./columns { BadName, Choice, Column, Columns, Keying }
 import ./headers
+import ./inputs { Input, OutIsInput }
 import ./job { Plan }
 import ./ledger
 import ./messages
@@ -34,7 +35,7 @@ claim never uses programs except [shell.run]
 //   samekey sales.csv --csv --header -k customer,month -r 'awk -F, -v OFS=, "
 //     NR == 1 { print; next } { sum[\$1 FS \$2] += \$3 } END { for (k in sum) print k, sum[k] }"'
 data Options {
-  file: cli.FileOrDash?,  // the records, one on each line (default: standard input)
+  files: List<cli.FileOrDash>,  // the records, one on each line (default, or -: standard input)
   run: Text,  // the summarizer: a shell command that prints a line for each key
   combine: Text?,  // a shell command that merges a key's results; lets hot keys be split
   hot_after: RecordCount = 1000,  // how many records a key needs before it can be hot
@@ -48,14 +49,16 @@ data Options {
   skip_header: Bool,  // the first line names the columns, and no child gets it
   out: cli.File?,  // save the results here, all or nothing (default: standard output)
   quiet: Bool,  // don't print the report on the balance
-} where not (header and skip_header), "--header and --skip-header can't be used together"
+}
+  where not (header and skip_header), "--header and --skip-header can't be used together",
+    files.count(file => file.file() is none) <= 1, "- can't be given twice"
 
 type Delimiter = Text
   where it == "blanks" or (it.size == 1 and it != "\n" and it != "\""),
     "has to be \"blanks\" or one ASCII character, other than a line feed or a double quote"
 
 Options is cli.Cli {
-  file as "FILE",
+  files as "FILE",
   run as "-r --run COMMAND",
   combine as "-c --combine COMMAND",
   jobs as "-j --jobs",
@@ -65,8 +68,6 @@ Options is cli.Cli {
   out as "-o --out",
   quiet as "-q --quiet"
 }
-
-data OutIsInput {}
 
 fn format_for(delimiter: Delimiter?, is_csv: Bool) -> Format {
   text = delimiter else return if is_csv { :csv(',') } else { :plain('\t') }
@@ -115,23 +116,20 @@ fn Options.plan(self) -> Plan {
   }
 }
 
-// Refuses an input that the results would replace.
-fn open_input(options: Options) -> io.Reader {
-  file = options.file?.path()
-  if options.out is some(out) and is_input(out.path(), file) { fail OutIsInput {} }
-  io.reader_or_stdin(file)
-}
-
-// `io.open_stdin` won't do, since it doesn't see a file that's been read from, or can be written.
-fn is_input(out: Path, file: Path?) -> Bool {
-  if file is some(path) { return io.is_same_file(path, out) }
-  redirected = io.stat("/dev/stdin") else return false
-  redirected.kind is :file and io.stat(out) is some(existing) and existing.is_same_file(redirected)
+// None stands for standard input.
+fn Options.sources(self) -> List<cli.File?> {
+  if @files.is_empty() { return [none] }
+  @files.map(file => file.file())
 }
 
 // Writes nothing until every result has been checked. Returns the report.
-fn summarize(plan: Plan, edit input: io.Reader, write: fn([u8]) fails io.Error) -> Text {
-  outcome = job.run(plan, edit input)
+fn summarize(
+  plan: Plan,
+  edit input: io.Reader,
+  later: [Input],
+  write: fn([u8]) fails io.Error,
+) -> Text {
+  outcome = job.run(plan, edit input, later)
 
   var piece = outcome.headers.heading()
   for line in outcome.ledger.results(outcome.router) {
@@ -149,12 +147,15 @@ fn run(options: Options, plan: Plan) {
   claim before io.write_stdout(_) { job.run returned _ and ledger.Ledger.results returned _ }
   claim never uses Stdout except [io.write_stdout, io.save_or_print]
 
-  var input = open_input(options), balance = ""
+  // The first is opened before --out is, since a script may write one pipe and then read the other.
+  checked = inputs.check(options.sources(), options.out)
+  later = checked[1..]
+  var input = checked[0].open(), balance = ""
   if options.out is some(file) {
     // The work is inside the save, so that a file that can't be written is noticed at the start.
-    io.save_or_print(file.path(), add => { balance = summarize(plan, edit input, add) })
+    io.save_or_print(file.path(), add => { balance = summarize(plan, edit input, later, add) })
   } else {
-    balance = summarize(plan, edit input, bytes => io.write_stdout(bytes))
+    balance = summarize(plan, edit input, later, bytes => io.write_stdout(bytes))
   }
 
   if not options.quiet { io.print_error(balance) }

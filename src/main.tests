@@ -172,6 +172,47 @@ test "a header and a byte-order mark aren't records" with scenarios {
   })
 }
 
+test "files are read in the order given, as one input" with scenarios {
+  with_tool(() => {
+    write_file("a", "ann,1\nbob,2\n")
+    write_file("b", "cy,3\nann,4\n")
+    write_file("empty", "")
+    expect run_command("b a -q -d, -j2 -r join", input: "unread,0\n")
+      == CommandResult { stdout: "cy,3\nann,4+1\nbob,2\n" }
+    expect run_command("empty a - empty -q -d, -j2 -r join b a", input: "dee,5\nann,6\n")
+      == CommandResult { stdout: "ann,1+6+4+1\nbob,2+2\ndee,5\ncy,3\n" }
+  })
+}
+
+test "each file may have a byte-order mark, and lack its last line feed" with scenarios {
+  with_tool(() => {
+    write_file("a", "\u{feff}ann,1")
+    write_file("mark", "\u{feff}")
+    expect run_command("a mark - a -q --csv -r join", input: "\u{feff}ann,2")
+      == CommandResult { stdout: "ann,1+2+1\n" }
+  })
+}
+
+test "a quote can't be closed by the next file" with scenarios {
+  with_tool(() => {
+    write_file("a", "ann,\"1\n")
+    write_file("b", "bob,2\"\n")
+    expect run_command("a b --csv -r join")
+      == refusal(2, "the input has a quote that's never closed")
+  })
+}
+
+test "a bad list of files is refused before any command starts" with scenarios {
+  with_tool(() => {
+    write_file("out", "old")
+    expect run_command("in gone in -r fail") == refusal(2, `"gone": no such file or folder`)
+    expect run_command("in . -r fail") == refusal(2, `".": it's a folder`)
+    expect run_command("- in - -r fail") == bad_option("- can't be given twice")
+    expect run_command("in out in -r fail -o ./out") == refusal(2, "--out is the input")
+    expect read_file("out") == "old"
+  })
+}
+
 test "a blank line is a record with the empty key" with scenarios {
   with_tool(() => {
     expect run_command("-d, -r join", input: "\nann,1\n").stdout == ",\nann,1\n"
