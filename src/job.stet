@@ -5,7 +5,7 @@ import io
 import tasks
 import ./columns { BadName, Keying }
 import ./dealer { Dealer, is_dealt }
-import ./headers { BadHeader, Headers }
+import ./headers { BadHeader, Header, Headers }
 import ./inputs { Input }
 import ./ledger { Ledger, Mistake, Role }
 import ./records { Format, Layout, Splitter, is_one_record, joined }
@@ -31,15 +31,27 @@ pub data Plan {
   results: Keying,
 }
 
+// Records aren't rearranged, so a file's keys have to be where the first file's are. So do all of
+// its columns, if the summarizers are told that they're under the first file's header.
+fn Plan.fits(self, header: Header, first: Header) -> Bool {
+  format = @records.format()
+  header.layout == first.layout
+    and (@results is :fixed(_) or format.names(header.line) == format.names(first.line))
+}
+
 pub data CommandFailed { role: Role, trouble: shell.Trouble }
 pub data Interrupted {}
 
 // A command's output ended inside quotes. An UnclosedQuote is about the input.
 pub data OutputCutShort { role: Role }
 
+// A later file's header doesn't fit the first.
+pub data HeaderDiffers { line: List<u8>, first_line: List<u8> }
+
 pub data Outcome { router: Router, ledger: Ledger, headers: Headers, cpu_times: List<Duration?> }
 
 shared port Job = State {
+  start_file,
   deal,
   end_input,
   has_room,
@@ -59,10 +71,10 @@ type State {
   dealer: Dealer,
   ledger: Ledger,
   headers: Headers,
-  // This starts as the plan's, and is fixed once any header has been read.
+  // This is the plan's at the start of each file, and is fixed once any header has been read.
   keying: Keying,
-  // What each summarizer gets before its records.
-  input_header: List<u8> = [],
+  // The first header in the input, which stands for those of all the files.
+  input_header: Header? = none,
   // The latest key, which is kept only so that its memory is reused.
   key: List<u8> = [],
   has_input_ended: Bool = false,
@@ -74,11 +86,20 @@ type State {
   claim @dealer.router.policy.hot_after == @plan.hot_after
   claim @dealer.batches.size == @plan.children
 
-  // Only the very first record can be a header, and only if the plan says that there is one.
-  claim if @keying is :from_header(_) { @keying == @plan.records and @dealer.router.total == 0 }
+  // Only a file's first record can be a header, and only if the plan says that there is one.
+  claim if @keying is :from_header(_) { @keying == @plan.records }
   claim if @plan.records is :fixed(_) { @keying == @plan.records }
-  claim every method except [deal, finish] {
-    @keying == old @keying and @input_header == old @input_header
+  claim every method except [start_file, deal, finish] { @keying == old @keying }
+  claim every method except [deal, finish] { @input_header == old @input_header }
+
+  // If there are headers, no record is dealt before the first, and every file's keys are in the
+  // columns where that one has them.
+  claim if @plan.records is :from_header(_) {
+    if @input_header is some(first) {
+      @keying is :from_header(_) or @keying == :fixed(first.layout)
+    } else {
+      @keying is :from_header(_) and @dealer.router.total == 0
+    }
   }
 
   claim @headers.keying == @plan.results
@@ -95,7 +116,7 @@ type State {
 
 fn State.new(plan: Plan) -> State {
   claim result.plan == plan and result.keying == plan.records
-  claim result.input_header.is_empty() and result.headers.printed.is_empty()
+  claim result.input_header is none and result.headers.printed.is_empty()
   claim result.dealer.batches.all(batch => batch.is_empty())
 
   policy = Policy { may_split: plan.combiner is not none, hot_after: plan.hot_after }
@@ -109,7 +130,13 @@ fn State.new(plan: Plan) -> State {
   }
 }
 
-fn State.deal(edit self, record: [u8]) fails BadName {
+fn State.start_file(edit self) {
+  claim @keying == @plan.records
+
+  @keying = @plan.records
+}
+
+fn State.deal(edit self, record: [u8]) fails BadName | HeaderDiffers {
   // The header says where the keys are, and isn't dealt. Any other record is, under its own key.
   claim match old @keying {
     :from_header(choice) => identical(@dealer, old @dealer)
@@ -120,23 +147,38 @@ fn State.deal(edit self, record: [u8]) fails BadName {
     }
   }
 
-  // A header is refused only if it doesn't have the chosen columns.
-  claim if fails and old @keying is :from_header(choice) {
-    every layout: Layout { not choice.is_met(choice.format.names_of(record), layout) }
+  // The first header is refused only if it doesn't have the chosen columns. A later one is accepted
+  // just if it has them in the same places and, if the summarizers get the first, all of its names.
+  claim if old @keying is :from_header(choice) {
+    names = choice.format.names_of(record)
+    if old @input_header is some(first) {
+      succeeds
+        == (choice.is_met(names, first.layout)
+          and (@plan.results is :fixed(_) or names == choice.format.names_of(first.line)))
+    } else {
+      succeeds or every layout: Layout { not choice.is_met(names, layout) }
+    }
   }
 
-  // Only the header is kept for the summarizers, unchanged, and only if they're to get it.
-  claim @input_header
-    == if succeeds and old @keying is :from_header(_) and @plan.results is :from_header(_) {
-      record + ['\n']
-    } else {
-      old @input_header
-    }
+  // Only the first header is kept, unchanged.
+  claim if succeeds and old @keying is :from_header(_) and old @input_header is none {
+    @input_header is some(kept) and kept.line == record
+  } else {
+    @input_header == old @input_header
+  }
 
   match @keying {
     :from_header(choice) => {
-      @keying = :fixed(choice.layout(choice.format.names(record)))
-      if @plan.results is :from_header(_) { @input_header = concat([record, "\n"]) }
+      header = Header { line: record, layout: choice.layout(choice.format.names(record)) }
+      if @input_header is some(first) {
+        if not @plan.fits(header, first) {
+          fail HeaderDiffers { line: record, first_line: first.line }
+        }
+      } else {
+        @input_header = header
+      }
+
+      @keying = :fixed(header.layout)
     }
     :fixed(layout) => {
       layout.read_key(record, edit @key)
@@ -192,12 +234,18 @@ fn State.take_subtotals(edit self) -> List<u8>? {
 
 // What a command's input begins with.
 fn State.header_for(self, role: Role) -> List<u8> {
-  claim result == if role is :combiner { @headers.heading() } else { @input_header }
+  claim result
+    == if role is :combiner {
+      @headers.heading()
+    } else if @plan.results is :from_header(_) and @input_header is some(first) {
+      first.line + ['\n']
+    } else {
+      []
+    }
 
-  match role {
-    :summarizer(_) => @input_header
-    :combiner => @headers.heading()
-  }
+  if role is :combiner { return @headers.heading() }
+  first = @input_header else return []
+  if @plan.results is :from_header(_) { concat([first.line, "\n"]) } else { [] }
 }
 
 spec fn is_given(role: Role, route: Route) -> Bool {
@@ -280,6 +328,7 @@ pub fn run(plan: Plan, edit input: io.Reader, later: [Input]) -> Outcome {
 
   // Nothing goes around the functions that have the claims on these calls.
   claim never uses Job.deal except [deal_input]
+  claim never uses Job.start_file except [deal_input]
   claim never uses Job.take_batch except [summarize]
   claim never uses Job.file_line except [run_command]
   claim never uses shell.run except [run_command]
@@ -365,6 +414,11 @@ fn deal_input(edit input: io.Reader, format: Format) {
 
   claim before Job.deal(record) { is_one_record(format, record) }
 
+  // Any header is looked for in the file's first record, and in no other.
+  claim before Job.deal(_) { Job.start_file called }
+  claim before Job.start_file { Job.deal never called }
+
+  Job.start_file()
   skip_byte_order_mark(edit input)
   var splitter = Splitter.new(format)
   while input.fill(1) > 0 {

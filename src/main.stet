@@ -178,6 +178,8 @@ fn run_for_exit_code(options: Options, plan: Plan) -> u8 {
       job.Interrupted(_) => complain(command_failed, "interrupted")
       UnclosedQuote(_) => complain(bad_usage_or_file, "the input has a quote that's never closed")
       BadName(bad) => complain(bad_usage_or_file, messages.for_name("the input", bad))
+      job.HeaderDiffers(differs) =>
+        complain(bad_usage_or_file, messages.for_input_header("the input", differs))
       OutIsInput(_) => complain(bad_usage_or_file, "--out is the input")
       io.Error(e) => if e.reason is :closed {
         unix.SignalKind.pipe.exit_code()

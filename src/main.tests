@@ -361,6 +361,45 @@ test "a command's header that's missing, differs or lacks a name gives no result
   })
 }
 
+test "each file has a header of its own, and the summarizers get only the first" with scenarios {
+  with_tool(() => {
+    write_file("empty", each("", "\u{feff}"))
+    write_file("a", "name,n\nann,1")
+    write_file("bare", "name,n")
+    write_file("b", "\u{feff}\"name\",n\r\nbob,2\nname,n\nann,3\n")
+    files = "empty {each("", "bare")} a bare empty b -q --csv -j2 -k name"
+    results = "ann,1+3\nbob,2\nname,n\n"
+    expect run_command("{files} --header -r 'headed join'")
+      == CommandResult { stdout: "name,n\n{results}" }
+    expect run_command("{files} --skip-header -r join") == CommandResult { stdout: results }
+  })
+}
+
+test "with --header, a file with other names, more, fewer or another order is refused"
+    with scenarios {
+  with_tool(() => {
+    line = each("name,N", "name,n,", "name", "n,name", "bob,2")
+    write_file("a", "name,n\n{each("", "ann,1\n")}")
+    write_file("b", "{line}\n{each("", "cy,3\n")}")
+    expect run_command("a b --csv --header -r 'headed join'")
+      == refusal(2, "the input's header is \"{line}\", but the first header was \"name,n\"")
+  })
+}
+
+test "with --skip-header, headers may differ if the key stays in its columns" with scenarios {
+  with_tool(() => {
+    write_file("a", "name,n\nann,1\n")
+    options = "a - -q --csv --skip-header -r join"
+    expect run_command(options, input: "Monday\nann,2\n") == CommandResult { stdout: "ann,1+2\n" }
+    expect run_command("{options} -k name", input: "name,count\nann,2\n")
+      == CommandResult { stdout: "ann,1+2\n" }
+    expect run_command("{options} -k name", input: "n,name\n2,ann\n")
+      == refusal(2, `the input's header is "n,name", but the first header was "name,n"`)
+    expect run_command("{options} -k name", input: "who,n\nann,2\n")
+      == refusal(2, `the input's header has no column named "name"`)
+  })
+}
+
 test "--header can't go with --skip-header" with scenarios {
   with_tool(() => {
     expect run_command("in -r fail --header --skip-header")

@@ -2,7 +2,7 @@
 import codec
 import ./columns { BadName }
 import ./headers { BadHeader }
-import ./job { CommandFailed, OutputCutShort }
+import ./job { CommandFailed, HeaderDiffers, OutputCutShort }
 import ./keys
 import ./ledger { Mistake, Role }
 
@@ -46,6 +46,10 @@ pub fn for_mistake(mistake: Mistake, key_width: Size) -> Text {
 pub fn for_name(whose: Str, bad: BadName) -> Text {
   problem = if bad.is_repeated { "more than one column" } else { "no column" }
   "{whose}'s header has {problem} named \"{printable(bad.name)}\""
+}
+
+pub fn for_input_header(whose: Str, differs: HeaderDiffers) -> Text {
+  "{whose}'s header is {quoted(differs.line)}, but the first header was {quoted(differs.first_line)}"
 }
 
 pub fn for_header(bad: BadHeader) -> Text {
