@@ -8,7 +8,7 @@ import ./dealer { Dealer, is_dealt }
 import ./headers { BadHeader, Header, Headers }
 import ./inputs { Input }
 import ./ledger { Ledger, Mistake, Role }
-import ./records { Format, Layout, Splitter, is_one_record, joined }
+import ./records { Format, Layout, Splitter, UnclosedQuote, is_one_record, joined }
 import ./router { ChildCount, Policy, RecordCount, Route, Router }
 import ./shell
 
@@ -47,6 +47,9 @@ pub data OutputCutShort { role: Role }
 
 // A later file's header doesn't fit the first.
 pub data HeaderDiffers { line: List<u8>, first_line: List<u8> }
+
+pub type Flaw = unclosed_quote | bad_name(BadName) | differs(HeaderDiffers)
+pub data BadInput { name: Text, flaw: Flaw }
 
 pub data Outcome { router: Router, ledger: Ledger, headers: Headers, cpu_times: List<Duration?> }
 
@@ -393,10 +396,21 @@ fn deal_inputs(edit input: io.Reader, later: [Input], format: Format) {
   claim before Job.deal(_) { Job.end_input never called }
   claim if succeeds { Job.end_input called }
 
-  deal_input(edit input, format)
-  for next in later {
-    input = next.open()
+  {
     deal_input(edit input, format)
+    for next in later {
+      input = next.open()
+      deal_input(edit input, format)
+    }
+  } catch failure {
+    flaw: Flaw = match failure {
+      UnclosedQuote(_) => :unclosed_quote
+      BadName(bad) => :bad_name(bad)
+      HeaderDiffers(differs) => :differs(differs)
+      else => fail failure
+    }
+
+    fail BadInput { name: input.name, flaw }
   }
 
   Job.end_input()

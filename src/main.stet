@@ -5,13 +5,13 @@ import sockets
 import system
 import tasks
 import unix
-import ./columns { BadName, Choice, Column, Columns, Keying }
+import ./columns { Choice, Column, Columns, Keying }
 import ./headers
 import ./inputs { Input, OutIsInput }
 import ./job { Plan }
 import ./ledger
 import ./messages
-import ./records { Field, Format, Layout, UnclosedQuote }
+import ./records { Field, Format, Layout }
 import ./report
 import ./router { ChildCount, RecordCount, max_children }
 import ./shell
@@ -176,10 +176,8 @@ fn run_for_exit_code(options: Options, plan: Plan) -> u8 {
       headers.BadHeader(bad) => complain(command_failed, messages.for_header(bad))
       job.OutputCutShort(output) => complain(command_failed, messages.for_output(output))
       job.Interrupted(_) => complain(command_failed, "interrupted")
-      UnclosedQuote(_) => complain(bad_usage_or_file, "the input has a quote that's never closed")
-      BadName(bad) => complain(bad_usage_or_file, messages.for_name("the input", bad))
-      job.HeaderDiffers(differs) =>
-        complain(bad_usage_or_file, messages.for_input_header("the input", differs))
+      job.BadInput(bad) =>
+        complain(bad_usage_or_file, messages.for_input(bad, options.files.size > 1))
       OutIsInput(_) => complain(bad_usage_or_file, "--out is the input")
       io.Error(e) => if e.reason is :closed {
         unix.SignalKind.pipe.exit_code()

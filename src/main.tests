@@ -197,8 +197,8 @@ test "a quote can't be closed by the next file" with scenarios {
   with_tool(() => {
     write_file("a", "ann,\"1\n")
     write_file("b", "bob,2\"\n")
-    expect run_command("a b --csv -r join")
-      == refusal(2, "the input has a quote that's never closed")
+    expect run_command("{each("", "in")} a b --csv -r join")
+      == refusal(2, `"a" has a quote that's never closed`)
   })
 }
 
@@ -382,7 +382,7 @@ test "with --header, a file with other names, more, fewer or another order is re
     write_file("a", "name,n\n{each("", "ann,1\n")}")
     write_file("b", "{line}\n{each("", "cy,3\n")}")
     expect run_command("a b --csv --header -r 'headed join'")
-      == refusal(2, "the input's header is \"{line}\", but the first header was \"name,n\"")
+      == refusal(2, "\"b\" has the header \"{line}\", but the first header was \"name,n\"")
   })
 }
 
@@ -394,9 +394,9 @@ test "with --skip-header, headers may differ if the key stays in its columns" wi
     expect run_command("{options} -k name", input: "name,count\nann,2\n")
       == CommandResult { stdout: "ann,1+2\n" }
     expect run_command("{options} -k name", input: "n,name\n2,ann\n")
-      == refusal(2, `the input's header is "n,name", but the first header was "name,n"`)
+      == refusal(2, `"standard input" has the header "n,name", but the first header was "name,n"`)
     expect run_command("{options} -k name", input: "who,n\nann,2\n")
-      == refusal(2, `the input's header has no column named "name"`)
+      == refusal(2, `"standard input"'s header has no column named "name"`)
   })
 }
 

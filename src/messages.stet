@@ -2,7 +2,7 @@
 import codec
 import ./columns { BadName }
 import ./headers { BadHeader }
-import ./job { CommandFailed, HeaderDiffers, OutputCutShort }
+import ./job { BadInput, CommandFailed, HeaderDiffers, OutputCutShort }
 import ./keys
 import ./ledger { Mistake, Role }
 
@@ -43,13 +43,19 @@ pub fn for_mistake(mistake: Mistake, key_width: Size) -> Text {
 }
 
 // The name is the user's own, so it's shown whole.
-pub fn for_name(whose: Str, bad: BadName) -> Text {
+fn for_name(whose: Str, bad: BadName) -> Text {
   problem = if bad.is_repeated { "more than one column" } else { "no column" }
   "{whose}'s header has {problem} named \"{printable(bad.name)}\""
 }
 
-pub fn for_input_header(whose: Str, differs: HeaderDiffers) -> Text {
-  "{whose}'s header is {quoted(differs.line)}, but the first header was {quoted(differs.first_line)}"
+pub fn for_input(bad: BadInput, is_one_of_several: Bool) -> Text {
+  whose = if is_one_of_several { "\"{printable(bad.name)}\"" } else { "the input" }
+  match bad.flaw {
+    :unclosed_quote => "{whose} has a quote that's never closed"
+    :bad_name(name) => for_name(whose, name)
+    :differs(HeaderDiffers { line, first_line }) =>
+      "{whose} has the header {quoted(line)}, but the first header was {quoted(first_line)}"
+  }
 }
 
 pub fn for_header(bad: BadHeader) -> Text {
