@@ -531,3 +531,51 @@ test "whatever fails, a table's results are right and under one header, or there
     expect_right_or_nothing(result, right)
   })
 }
+
+data Export { customers: List<Customer>, has_mark: Bool, lacks_last_line_feed: Bool }
+type FewExports = List<Export> where 1 <= it.size <= 4
+
+test "several files give the results and the report of one with all of their records" (
+  exports: FewExports,
+  has_header: Bool,
+  jobs: FewChildren,
+) with scenarios {
+  customers = exports.flat_map(export => export.customers)
+  header = if has_header { "name,n\n" } else { "" }
+  commands = if has_header {
+    "--header -r 'headed join' -c 'headed join'"
+  } else {
+    "-r join -c join"
+  }
+
+  with_tool(() => {
+    var names = "", position = 0
+    for at, export in exports {
+      var text: Text = if export.has_mark { "\u{feff}{header}" } else { header }
+      for customer in export.customers {
+        text.add("{customer.name},{position}\n")
+        position += 1
+      }
+
+      write_file("day{at}", if export.lacks_last_line_feed { text.trim_suffix("\n") } else { text })
+      names.add(" day{at}")
+    }
+
+    options = "-d, -j{jobs} --hot-after 2 {commands}"
+    several = run_command(options + names)
+    expect several == run_command(options, input: header + input_for(customers))
+    expect several.exit_code == 0
+    expect with_values_sorted(several.stdout.trim_prefix(header)) == one_copy(customers)
+  })
+}
+
+test "whatever fails, the results have every file's records, or there are none" with scenarios {
+  with_tool(() => {
+    result = simulate(() => run_command("in - in -q -d, -j2 -r join", input: "cy,6\nann,7"))
+    expect_right_or_nothing(result, "ann,1+3+7+1+3\nbob,2+5+2+5\ncy,4+6+4\n")
+  })
+}
+
+test "--out is all or nothing with several files too" with scenarios {
+  with_tool(() => check_all_or_nothing("in in -q -d, -j2 -r join -o out"))
+}
