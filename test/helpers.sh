@@ -1,6 +1,17 @@
-# What the scripts that watch processes share. With no #! line, it isn't run as a test.
+# What the scripts share. With no #! line, it isn't run as a test.
 
 fail() { echo "$*"; exit 1; }
+
+# Takes the exit code, the output as a format for printf, a part of standard error, and arguments.
+check() {
+  want_code=$1 want_output=$2 want_error=$3
+  shift 3
+  code=0
+  "$PROGRAM" "$@" > out 2> err || code=$?
+  [ "$code" = "$want_code" ] || fail "$*: it gave $code: $(cat err)"
+  printf "$want_output" | cmp - out || fail "$*: it printed $(cat out)"
+  grep -qF -- "$want_error" err || fail "$*: it said $(cat err)"
+}
 
 # Waits up to 30 seconds for a command to succeed.
 eventually() {

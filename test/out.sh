@@ -20,9 +20,11 @@ redirected() { samekey "$@" < records; }
 after_header() { { read -r _; samekey "$@"; } < records; }
 after_all() { { cat > /dev/null; samekey "$@"; } < records; }
 also_for_writing() { samekey "$@" <> records; }
+among_others() { samekey original records original "$@"; }
+dash_among_others() { samekey original - original "$@" < records; }
 
 for way in by_name by_link by_descriptor by_device by_dash redirected after_header after_all \
-  also_for_writing
+  also_for_writing among_others dash_among_others
 do
   for out in records "$PWD/records" link twin; do
     code=0
@@ -46,3 +48,7 @@ cp original removed
 { rm removed; read -r _; samekey -o other; } < removed
 test "$(cat other)" = ann
 samekey -o /dev/null < /dev/null
+
+# Standard input isn't an input if only files are named.
+samekey original original -o other < other
+test "$(paste -sd ' ' other)" = 'name ann'

@@ -3,17 +3,6 @@
 set -eu
 . "$(dirname "$0")/helpers.sh"
 
-# Takes the exit code, the output as a format for printf, a part of standard error, and arguments.
-check() {
-  want_code=$1 want_output=$2 want_error=$3
-  shift 3
-  code=0
-  "$PROGRAM" "$@" > out 2> err || code=$?
-  [ "$code" = "$want_code" ] || fail "$*: it gave $code: $(cat err)"
-  printf "$want_output" | cmp - out || fail "$*: it printed $(cat out)"
-  grep -qF -- "$want_error" err || fail "$*: it said $(cat err)"
-}
-
 # These are seven keys, though their fields join up to the same few texts.
 printf 'ab,c\na,bc\n"a,b",c\na,"b,c"\nc,ab\n,abc\nabc,\n' | check 0 \
   'ab,c,child1\na,bc,child2\n"a,b",c,child3\na,"b,c",child1\nc,ab,child2\n,abc,child3\nabc,,child1\n' \
