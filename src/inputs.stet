@@ -2,6 +2,7 @@
 // its turn comes, since there may be more of them than can be open at once.
 import cli
 import io
+import system
 
 // `file` is none for standard input. `size` is what a regular file had at the start of the run.
 pub data Input { file: cli.File?, size: Size? }
@@ -10,6 +11,11 @@ pub data OutIsInput {}
 
 // Refuses a file that the results would replace, that's missing, or that plainly can't be read.
 pub fn check(files: [cli.File?], out: cli.File?) -> List<Input> {
+  claim if succeeds {
+    result.size == files.size
+      and every at in 0..files.size { identical(result[at].file, files[at]) }
+  }
+
   if out is some(saved) and files.any(file => is_input(saved.path(), file?.path())) {
     fail OutIsInput {}
   }
@@ -37,7 +43,16 @@ fn size_of(path: Path) -> Size? {
   }
 }
 
+// Whether the reader has all of this input before it.
+pub spec fn Input.is_at_start(self, reader: io.Reader) -> Bool {
+  reader.position() == 0
+    and reader.end == system.no_limit
+    and if @file is some(named) { reader.name == named.path().display() }
+}
+
 pub fn Input.open(self) -> io.Reader {
+  claim if succeeds { @is_at_start(result) }
+
   file = @file else return io.stdin()
   reader = io.reader(file.path())
   if @size is some(at_start) and reader.size() is some(now) and now < at_start {

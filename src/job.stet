@@ -335,6 +335,11 @@ pub fn run(plan: Plan, edit input: io.Reader, later: [Input]) -> Outcome {
   claim never uses Job.take_batch except [summarize]
   claim never uses Job.file_line except [run_command]
   claim never uses shell.run except [run_command]
+  claim deal_inputs.calls.size <= 1
+  claim before deal_inputs(reader, rest, _) {
+    identical(reader, old input) and identical(rest, later)
+  }
+
   claim before deal_input(_, format) { format == plan.records.format() }
 
   // The combiner is the user's combining command, and it runs once its input has been gathered.
@@ -393,6 +398,25 @@ fn skip_byte_order_mark(edit input: io.Reader) {
 spec fn dealt() -> [u8] { Job.deal.calls.flat_map(call => call.args.record + ['\n']) }
 
 fn deal_inputs(edit input: io.Reader, later: [Input], format: Format) {
+  // Each file is opened in its turn, once all those before it have been dealt to their ends.
+  claim before Input.open(next) {
+    turn = Input.open.calls.size
+    turn < later.size and identical(next, later[turn]) and deal_input.calls.size == turn + 1
+  }
+
+  // They're dealt in the order given, each from its start, and none is left out.
+  claim before deal_input(reader, _) {
+    turn = deal_input.calls.size
+    turn == Input.open.calls.size
+      and if turn == 0 { identical(reader, old input) } else { later[turn - 1].is_at_start(reader) }
+  }
+
+  claim if succeeds {
+    deal_input.calls.size == later.size + 1 and deal_input never failed
+  }
+
+  claim never uses files except [files.read]
+
   claim before Job.deal(_) { Job.end_input never called }
   claim if succeeds { Job.end_input called }
 
