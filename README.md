@@ -27,6 +27,25 @@ And the second is:
     100,000 records, 8 keys; the busiest child had 1.00 times its fair share
     split key "acme": 50,000 records (50.0%) over 4 children, then combined
 
+## Several files
+
+Name as many files as you like, and they're read in that order, as one input, with one list of results and one report:
+
+    printf '%s\n' acme,1 bo,10 > jan-01.csv
+    printf '%s\n' cy,100 acme,4 > jan-02.csv
+
+    samekey jan-*.csv --csv -r "$total"
+
+It prints:
+
+    acme,5
+    bo,10
+    cy,100
+
+- **Which files.** `-` is standard input, and may be given once. Any other file that's named twice is read twice. A pipe such as `<(zcat jan-03.csv.gz)` works, and an empty file adds nothing. Each is opened in its turn, so there can be more than the limit on open files.
+- **Mistakes.** If a file is missing or is also `--out`, the run exits with 2 before any command starts. One that can't be read exits with 2 as well. A pattern such as `jan-*.csv` matches only the files that exist, so to be told of a missing day, spell them out, as bash's `jan-{01..31}.csv` does.
+- **Each file is complete.** It may have its own byte-order mark or lack its last line feed, and its quotes have to close. With `--header` or `--skip-header`, each begins with a header. With `--header`, they must all have the same names in the same order, and the summarizers get the first. With `--skip-header`, only the names in `--key` are looked at, and each has to be in the same column in every file. Otherwise the run exits with 2.
+
 ## Tables
 
 With `--header`, your commands can read columns by name, and so can `--key`. This totals by customer and month:
@@ -56,7 +75,7 @@ It prints:
 
 | Option | Meaning |
 |-|-|
-| `FILE` | The records, one on each line. The default is standard input. |
+| `FILE...` | The records, one on each line, in any number of files. The default, and `-`, is standard input. |
 | `-r`, `--run COMMAND` | The summarizer. |
 | `-c`, `--combine COMMAND` | The combiner. Without one, no key is split. |
 | `-j`, `--jobs N` | How many summarizers, from 1 to 1,024. The default is one for each CPU. |
@@ -64,8 +83,8 @@ It prints:
 | `-d`, `--delimiter D` | One character, or `blanks` for runs of spaces and tabs. The default is a tab. |
 | `--result-key FIELDS`, `--result-delimiter D` | The same for the lines that your commands print. The defaults are fields 1 to N, if `--key` lists N, and the records' delimiter. |
 | `--csv` | A field in double quotes may hold delimiters and line breaks. The default delimiter is then a comma. |
-| `--header` | The first line is a header. Your commands get one and print one, and the results have one. |
-| `--skip-header` | The first line is a header, which no command gets. It can't be used with `--header`. |
+| `--header` | Each file's first line is a header. Your commands get one and print one, and the results have one. |
+| `--skip-header` | Each file's first line is a header, which no command gets. It can't be used with `--header`. |
 | `--hot-after N` | How many records a key needs before it can be hot. The default is 1,000. |
 | `-o`, `--out FILE` | Save the results here. The file is replaced only by a run that succeeds. |
 | `-q`, `--quiet` | Leave out the report. |
@@ -89,12 +108,13 @@ The numbers are those of the rules in NOTES.md.
 
 Proved, for every input:
 
-- **Reading (1).** The records that are passed on to be dealt add up to the input, byte for byte and in order, apart from a byte-order mark and a missing last line feed. None is a part of a record, or several. This supposes that the input doesn't change while it's read.
+- **Reading (1, 10).** A file's records that are passed on to be dealt add up to that file, byte for byte and in order, apart from a byte-order mark and a missing last line feed. None is a part of a record, or several. This supposes that the file doesn't change while it's read.
+- **Several files (10).** Given the list of files, they're read one after another in its order, each from its start, and the run succeeds only if all were read to their ends. A later file's header is accepted just if it has the key in the same columns as the first and, with `--header`, the same names in the same order.
 - **Keys (2, 9).** A record's key is made of its chosen fields, each less a final carriage return and then any CSV quotes, in all three formats. It depends on nothing else in the input, once the fields are chosen. Two keys with as many fields are the same just if they match field by field.
 - **Names (8, 9).** A header's names are read as a key's fields are. A chosen name stands for the one column that has it, and is refused just if there's none or more than one.
-- **Dealing (1, 2, 8).** If the run has a header, the first record isn't dealt. Each other one is added, unchanged, to the end of exactly one child's queue. Taking a queue's contents empties it, and a child's task takes only from its own.
+- **Dealing (1, 2, 8).** If the run has a header, each file's first record isn't dealt. Each other one is added, unchanged, to the end of exactly one child's queue. Taking a queue's contents empties it, and a child's task takes only from its own.
 - **Splitting (2, 3).** Without a combiner no key is ever split, and each record is dealt to the child that got its key's first. A key is first split only when it's hot, and some other child has then had fewer records.
-- **Headers (8).** With `--header`, a command's first line is kept as its header, and never filed as a result or a subtotal. The headers that are kept all have the same names in the same order, and a command that ends without one fails the run. The header that's handed over for a summarizer is the input's, unchanged, and the one for the combiner is summarizer 1's.
+- **Headers (8).** With `--header`, a command's first line is kept as its header, and never filed as a result or a subtotal. The headers that are kept all have the same names in the same order, and a command that ends without one fails the run. The header that's handed over for a summarizer is the input's first, unchanged, and the one for the combiner is summarizer 1's.
 - **Filing (4, 5).** Any other line is filed under its own key and the command that printed it. It's accepted just if it's that command's first for the key, and the command is a child that was dealt some of the key, or is the combiner and the key was split.
 - **Combining (4).** What's gathered for the combiner is one line from each child that was dealt some of each split key, with each key's lines together, and nothing else. If one is missing, gathering fails.
 - **Results (4, 5).** The list of results has one line for each key: the combiner's if the key was split, and otherwise its one child's. If one is missing, there's no list. Without `--out`, nothing is printed until there is one, the whole input has been dealt, and every command that ran has exited with 0.
@@ -102,9 +122,9 @@ Proved, for every input:
 
 The proofs stop at the options, the pipes and the output. These are only tested:
 
-- **Against a model, on drawn inputs and in simulations:** turning the options into a plan; opening the input; starting one task for each child; moving the headers, queues, subtotals and printed lines through the pipes; that summarizer 1 runs whenever there's a record; writing out its header and the results; and that `--out` is all or nothing. The report and the messages, and how they show a key, have fixed examples.
+- **Against a model, on drawn inputs and in simulations:** turning the options into a plan and a list of files; handing that list to the run; opening standard input; starting one task for each child; moving the headers, queues, subtotals and printed lines through the pipes; that summarizer 1 runs whenever there's a record; writing out its header and the results; and that `--out` is all or nothing. The report and the messages, and how they show a key, have fixed examples.
 - **Against another CSV writer:** where a CSV quote opens and closes. The code and its claims share that table, so on its own it's proved right only for CSV with no quotes.
-- **With real files:** that `--out` is refused if it's the input, whether that's named, linked or redirected.
+- **With real files:** that `--out` is refused if it's any of the inputs, whether that's named, linked or redirected; that a missing file is refused before any command starts; that a file that's removed or cut short before its turn fails the run; that pipes can be filled in turn; and that 3,653 files can be read under a limit of 1,024 open files.
 - **With real processes (6):** that nothing jams when a summarizer or the combiner prints more than a pipe holds, before, while or after it reads, or when a header is that long.
 - **With real processes (7):** that no command outlives the run, after a failure, a child that can't be started, a read of the terminal, or SIGHUP, SIGINT, SIGQUIT, SIGTERM, SIGXCPU or SIGKILL while either kind of command runs. The same goes for a process that outlasts its shell.
 

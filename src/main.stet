@@ -28,6 +28,11 @@ claim never uses programs except [shell.run]
 
 // Spreads records among copies of a summarizer by key, and prints one result for each key.
 //
+// Several files are read in the order given, as one input. Each is complete, with its own header
+// if there are headers. To total a month of daily files:
+//   samekey jan-*.csv --csv -r 'awk -F, -v OFS=, "
+//     { sum[\$1] += \$2 } END { for (k in sum) print k, sum[k] }"'
+//
 // FIELDS is a list, with commas, of numbers from 1 and names from a header. A name that's all
 // digits or has a comma can be chosen only by number.
 //

@@ -112,3 +112,8 @@ awk 'BEGIN {
 }'
 (ulimit -n 1024; "$PROGRAM" days/*.csv -q --csv --header -k day -j 8 -r cat -o out)
 { echo day,amount; seq 3653 | sed 's/$/,1/'; } | cmp - out
+
+# The example in the help works as it's written.
+samekey() { check 0 'acme,7\nbo,10\ncy,100\n' '3 keys' "$@"; }
+example=$("$PROGRAM" --help | grep -A1 'samekey jan-')
+eval "$example"
