@@ -32,7 +32,7 @@ Rules 1 to 7 also hold with headers, and with keys of several columns. Rules 1 t
 - At the first failure, or at SIGHUP, SIGINT, SIGQUIT, SIGTERM or SIGXCPU, the commands get SIGTERM, and SIGKILL two seconds later. A command that failed is stopped first, and then the others. If this program is killed, so are they, and `--out`'s hidden temporary file stays.
 - A command fails the run if a process of its own outlasts its shell by a second, and that process is then stopped in the same way. It also fails the run if it reads from the terminal. What it writes to standard error is passed through.
 - Commands get only the standard three descriptors, so `3> log` doesn't reach them. They aren't cut off from the terminal, so under `stty tostop` a warning on standard error fails the run.
-- A file is read up to the size that it has when its turn comes. If it's gone by then, is shorter than at the start of the run, or gets shorter while it's read, the run fails.
+- A file is read up to the size that it has when its turn comes. If it gets shorter while it's read, the run fails. So it does if a named file is gone by its turn, or is shorter than at the start of the run.
 - A folder, or a file that can't be opened, is refused before any command starts. A pipe or a device isn't opened until its turn.
 - A message about a file's header or quotes names the file if there are several, and otherwise calls it "the input".
 - `--out` can't be any of the inputs, though that can't be seen through a pipe. If the reader of standard output goes away, the exit code is 141, with no message.
