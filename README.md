@@ -104,27 +104,31 @@ The input is streamed, but every key and its result stay in memory, at about 170
 
 ## What's proved, and what's tested
 
-The numbers are those of the rules in NOTES.md.
+The numbers are those of the rules in NOTES.md. A *child* is one running copy of the summarizer.
 
 Proved, for every input:
 
-- **Reading (1, 10).** A file's records that are passed on to be dealt add up to that file, byte for byte and in order, apart from a byte-order mark and a missing last line feed. None is a part of a record, or several. This supposes that the file doesn't change while it's read.
-- **Several files (10).** Given the list of files, they're read one after another in its order, each from its start, and the run succeeds only if all were read to their ends. A later file's header is accepted just if it has the key in the same columns as the first and, with `--header`, the same names in the same order.
-- **Keys (2, 9).** A record's key is made of its chosen fields, each less a final carriage return and then any CSV quotes, in all three formats. It depends on nothing else in the input, once the fields are chosen. Two keys with as many fields are the same just if they match field by field.
+- **Reading (1, 10).** A file is cut into whole records, and no byte is lost, repeated or moved, except that a byte-order mark is dropped and a missing last line feed is added.
+- **Several files (10).** The files are read one after another, in the order of their list, and the run succeeds only if each was read from its start to its end.
+- **Each file's header (8).** With `--header`, a later file's header is accepted just if it has the same names as the first, in the same order. With `--skip-header`, it's accepted just if each name in `--key` is there once, in the same column as in the first. So if the key is chosen by number, `--skip-header` accepts any first line.
+- **Keys (2, 9).** A record's key is its chosen fields, each without a final carriage return or CSV quotes, and depends on nothing else. Two keys are the same just if they match field by field.
 - **Names (8, 9).** A header's names are read as a key's fields are. A chosen name stands for the one column that has it, and is refused just if there's none or more than one.
-- **Dealing (1, 2, 8).** If the run has a header, each file's first record isn't dealt. Each other one is added, unchanged, to the end of exactly one child's queue. Taking a queue's contents empties it, and a child's task takes only from its own.
-- **Splitting (2, 3).** Without a combiner no key is ever split, and each record is dealt to the child that got its key's first. A key is first split only when it's hot, and some other child has then had fewer records.
-- **Headers (8).** With `--header`, a command's first line is kept as its header, and never filed as a result or a subtotal. The headers that are kept all have the same names in the same order, and a command that ends without one fails the run. The header that's handed over for a summarizer is the input's first, unchanged, and the one for the combiner is summarizer 1's.
-- **Filing (4, 5).** Any other line is filed under its own key and the command that printed it. It's accepted just if it's that command's first for the key, and the command is a child that was dealt some of the key, or is the combiner and the key was split.
-- **Combining (4).** What's gathered for the combiner is one line from each child that was dealt some of each split key, with each key's lines together, and nothing else. If one is missing, gathering fails.
-- **Results (4, 5).** The list of results has one line for each key: the combiner's if the key was split, and otherwise its one child's. If one is missing, there's no list. Without `--out`, nothing is printed until there is one, the whole input has been dealt, and every command that ran has exited with 0.
-- **Stopping (7).** One function runs all the commands. It starts each as a tree of processes, and tells the system to stop any that it hasn't seen exit with 0.
+- **One child for each record (1, 2, 8).** If the run has headers, each file's first record is set aside. Every other record joins the end of exactly one child's queue, unchanged. It can leave that queue only once, and only for that child.
+- **Splitting (2, 3).** Without a combiner, all of a key's records are queued for the same child. With one, a key is split only once it's hot, and some other child has had fewer records.
+- **Your commands' headers (8).** With `--header`, a command's first line is taken as its header, and never as a result or a subtotal. The run fails if a command prints none, or if two differ in their names or their order. The header chosen for each summarizer is the input's first, unchanged, and the one for the combiner is summarizer 1's.
+- **Your commands' other lines (4, 5).** A line is accepted just if it's that command's first for its key, and the key is that command's to answer for. A child answers for the keys that it got records of, and the combiner for those that were split.
+- **Combining (4).** The subtotals gathered for the combiner are, for each split key, one line from every child that got some of its records, and nothing else. Each key's lines are together. If one is missing, the combiner isn't started.
+- **Results (4, 5).** Each key's one result is the combiner's line if the key was split, and otherwise its one child's. Without `--out`, no result is printed until every key has one, all the input has been read, and every command that ran has exited with 0.
+- **Stopping (7).** The system is told to stop any command that hasn't been seen to exit with 0, along with the processes that it started.
 
-The proofs stop at the options, the pipes and the output. These are only tested:
+The proofs about reading suppose that each file is finished, and doesn't change during the run. A pipe whose writer fails looks finished, and a file that's being written or rewritten isn't always noticed. Either can give wrong totals with exit code 0. REVIEWS.md has examples.
 
-- **Against a model, on drawn inputs and in simulations:** turning the options into a plan and a list of files; handing that list to the run; opening standard input; starting one task for each child; moving the headers, queues, subtotals and printed lines through the pipes; that summarizer 1 runs whenever there's a record; writing out its header and the results; and that `--out` is all or nothing. The report and the messages, and how they show a key, have fixed examples.
-- **Against another CSV writer:** where a CSV quote opens and closes. The code and its claims share that table, so on its own it's proved right only for CSV with no quotes.
-- **With real files:** that `--out` is refused if it's any of the inputs, whether that's named, linked or redirected; that a missing file is refused before any command starts; that a file that's removed or cut short before its turn fails the run; that pipes can be filled in turn; and that 3,653 files can be read under a limit of 1,024 open files.
+The proofs stop at the options, the pipes, the output and the exit code. These are only tested:
+
+- **Against a model, on drawn inputs and in simulations:** that your options and your list of files are the ones that the run uses; opening the first file and standard input; starting each child once; that the headers, records, subtotals and printed lines get through the pipes whole and in order; that summarizer 1 runs whenever there's a record; writing out its header and the results; and that `--out` is all or nothing.
+- **With fixed examples:** the report, the messages and the exit codes.
+- **Against another CSV writer:** where a CSV quote opens and closes. The proofs above take that rule from the code, so they wouldn't show a mistake in it. CSV with no quotes is proved to be cut at every line feed and delimiter.
+- **With real files:** that `--out` is refused if it's any of the inputs, whether that's named, linked or redirected; that a missing file is refused before any command starts; that a named file that's removed or cut short before its turn fails the run; that pipes can be filled in turn; and that 3,653 files can be read under a limit of 1,024 open files.
 - **With real processes (6):** that nothing jams when a summarizer or the combiner prints more than a pipe holds, before, while or after it reads, or when a header is that long.
 - **With real processes (7):** that no command outlives the run, after a failure, a child that can't be started, a read of the terminal, or SIGHUP, SIGINT, SIGQUIT, SIGTERM, SIGXCPU or SIGKILL while either kind of command runs. The same goes for a process that outlasts its shell.
 
