@@ -43,3 +43,40 @@ These look deliberate, or the spec leaves them open. I tried each. All but the l
 - **Output:** `--out` as an input, a link, a pipe or another user's file, a full disk, a limit on file size, and closed streams.
 - **Commands:** ones that stop early, fail late, pause or leave a daemon, and `nohup`, Ctrl-Z, SIGTERM and an ignored SIGCHLD.
 - **Size:** 90,000 files took 3 s under `ulimit -n 1024`, 10 million records with a hot key over 1,024 children 7 s, 5 million keys 4 s and 940 MB, and a record of 200 MB 2 s. A key of 200 columns took 9 s for 20,000 records, as README.md warns. With a hard limit of 1,024 open files, `-j 64` works, and `-j 128` fails with a clear message.
+
+## 2027-01-06, a second review, of commit 0b218ae
+The code is the same, so I looked where the first review didn't. I found one more bug, which is narrow and gives no wrong result. `$total` and big.csv are as above.
+
+### Bugs
+1. **A command outlives the run if samekey's own child process gets SIGKILL.**
+
+       samekey big.csv --csv -q -r "sleep 3; $total" &
+       sleep 0.5; kill -9 $(pgrep -P $!); wait
+
+   - Right: an error, and nothing left running. Rule 7 says "When the run is over, however it ended, none of my commands is still running." If samekey alone is killed, or its process group, nothing is left.
+   - Seen, in 4 runs of 4: `summarizer 1 was killed by signal 9` and exit code 1, but `sleep 3` was still running over two seconds later. With `(sleep 4; cat) | $total | tee late.txt`, every stage was. Killing samekey together with its children leaves them running too. `ps` shows such a child as `stet-exec 3`, so `kill -9 $(pidof samekey)` doesn't reach it, and is safe.
+
+### For the owner to decide
+These look deliberate, or the spec leaves them open. I tried each. All but the last exit with 0.
+
+1. **A summarizer that's right on a file can lose records on a pipe, unnoticed.** Take the header `customer,amount`, and then `acme,10` 100,000 times. Run on that file, `head -1; $total` gives `acme,1000000`. Under `samekey --csv --header` it gave `acme,989780`, in 20 runs of 20, since `head` reads ahead. Any pipe does the same, but `--header` invites this way of passing the header on, and README.md doesn't warn of it. `read -r h; echo "$h"; $total` is right.
+2. **`--out` with its name left out overwrites the first export.** `samekey --csv -r "$total" -o $out jan-*.csv`, with `$out` empty, replaces jan-01.csv with the totals of the other days. That follows from the options, but it's close to the accident that the ticket fears.
+3. **Some content becomes a key of its own.**
+   - A UTF-16 file among UTF-8 ones adds nothing to `acme`, and gives a line for `a\0c\0m\0e\0`, which a terminal shows as a second `acme`.
+   - Two files with byte-order marks that come through one pipe, as from `cat`, give `acme,1` twice, once with the unseen mark.
+   - A blank line before the header is what `--skip-header` skips under `-k 1`, so the results have `customer,0`.
+4. **Keys that first appear in a regular pattern can put nearly all the work on one child, even with `--combine`.** I listed 16 hosts with four log levels each, and then a million records of which 97% were `info`. Under `-k 1,2 -j4`, every `info` key went to child 1, which got 97% of the records. No one key was hot, so none was split. The report does show the imbalance.
+5. **A file that's sorted by key gains little, though the report calls it balanced.** With 8 keys of 250,000 records each and a heavy summarizer, `-j1` took 5.6 s, and `-j4` took 4.2 s and reported "1.00 times its fair share". The same records, interleaved, took 1.9 s.
+6. **Two ordinary inputs fail with exit code 1, and a message that blames the summarizer.**
+   - Under `-d blanks`, a blank line has the empty key. An awk that totals it has "printed a result for the key "0"", and one that skips it has "printed no result for the key """.
+   - A CR LF file that has its key last and no final line ending, such as `5,acme\r\n1,acme`, makes awk print "a second result for the key "acme"".
+
+### What else I tried
+- **The report, against what the commands really got:** 400 drawn runs, 106 of them with a split key, with each command's input saved by `tee`. The counts, shares, imbalance, hot keys and split keys all agreed, and the combiner got just the split keys. In two other runs, the CPU time took in a command's pipeline and its `>(...)`.
+- **Pauses of 11 minutes:** in standard input, a `<(...)`, a named pipe's writer, a summarizer, the reader of standard output, and the reader of a pipe given as `--out`. Nothing was lost.
+- **Streams:** a socket, a reset connection, a terminal that hangs up, non-blocking pipes, and descriptors that are open the wrong way. Each broken one exits with 2, except that `/dev/stdin` reads as empty if standard input is closed.
+- **What commands inherit:** limits, signal masks, CPUs, umask and variables are as the caller's. Bad UTF-8 gets through in commands, column names and file names. sqlite3 works as a summarizer, by way of /dev/stdin.
+- **Options:** empty values, odd delimiters and the largest field number. If an option is given twice, the last wins with no warning, so `-k 2 -k 1` isn't a key of two fields.
+- **`--out`:** `link/../file`, a dangling link, a name of 255 bytes, /dev/stdout under `>>`, a private file, eight runs at once, its folder renamed or its temporary file removed during the run, and signals while the results are written. It was never left partly written. If it's a named pipe that nobody has opened, SIGTERM takes 5 s to end the run.
+- **Stopping:** SIGUSR1, SIGALRM and SIGABRT, commands under `setsid` or stopped by SIGSTOP, and 1,024 children that ignore SIGTERM. None was left running.
+- **Size:** a file of 5 GB took 9 s, and 100 million records with 50,000 keys took 25 s, each with a peak of 13 MB. Three million keys of two fields took about 4 s with 1, 3 or 256 children.
