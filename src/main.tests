@@ -386,13 +386,15 @@ test "with --header, a file with other names, more, fewer or another order is re
   })
 }
 
-test "with --skip-header, headers may differ if the key stays in its columns" with scenarios {
+test "with --skip-header, a later file needs the same names, however the key is chosen"
+    with scenarios {
   with_tool(() => {
     write_file("a", "name,n\nann,1\n")
     options = "a - -q --csv --skip-header -r join"
-    expect run_command(options, input: "Monday\nann,2\n") == CommandResult { stdout: "ann,1+2\n" }
-    expect run_command("{options} -k name", input: "name,count\nann,2\n")
-      == CommandResult { stdout: "ann,1+2\n" }
+    expect run_command(options, input: "Monday\nann,2\n")
+      == refusal(2, `"standard input" has the header "Monday", but the first header was "name,n"`)
+    expect run_command("{options} -k name", input: "name,N\nann,2\n")
+      == refusal(2, `"standard input" has the header "name,N", but the first header was "name,n"`)
     expect run_command("{options} -k name", input: "n,name\n2,ann\n")
       == refusal(2, `"standard input" has the header "n,name", but the first header was "name,n"`)
     expect run_command("{options} -k name", input: "who,n\nann,2\n")

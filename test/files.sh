@@ -51,6 +51,17 @@ printf 'bo,100\n' > b.csv
 check 0 'acme,2\nbo,120\n' '5 records, 2 keys' a.csv b.csv a.csv --csv -j 2 -r "$total"
 echo bo,2 | check 2 '' twice - a.csv - --csv -r "$total"
 
+# A later file's header has to have the same names, though it may spell them in another way.
+printf 'customer,amount,qty\nacme,100,1\n' > first.csv
+printf 'customer,qty,amount\nacme,2,200\n' > moved.csv
+printf 'acme,7,1\nbo,1,1\n' > bare.csv
+printf 'customer,amount,qty\r' > quiet.csv
+printf '\357\273\277"customer",amount,"qty"\r\nbo,5,1\r\nacme,200,2' > quoted.csv
+check 2 '' moved.csv first.csv moved.csv --csv --skip-header -k customer -r "$total"
+check 2 '' bare.csv first.csv bare.csv --csv --skip-header -r "$total"
+check 0 'acme,300\nbo,5\n' '3 records, 2 keys' \
+  first.csv empty.csv quiet.csv quoted.csv --csv --skip-header -j 2 -r "$total"
+
 # These are noticed before any command starts.
 ln -s nowhere dangling
 mkdir folder
