@@ -97,9 +97,10 @@ type State {
 
   // If there are headers, no record is dealt before the first, and every file's keys are in the
   // columns where that one has them.
-  claim if @plan.records is :from_header(_) {
+  claim if @plan.records is :from_header(choice) {
     if @input_header is some(first) {
-      @keying is :from_header(_) or @keying == :fixed(first.layout)
+      (@keying is :from_header(_) or @keying == :fixed(first.layout))
+        and choice.is_met(choice.format.names_of(first.line), first.layout)
     } else {
       @keying is :from_header(_) and @dealer.router.total == 0
     }
@@ -151,13 +152,11 @@ fn State.deal(edit self, record: [u8]) fails BadName | HeaderDiffers {
   }
 
   // The first header is refused only if it doesn't have the chosen columns. A later one is accepted
-  // just if it has them in the same places and, if the summarizers get the first, all of its names.
+  // just if it has the first's names, in the same order, whatever the key and the other options.
   claim if old @keying is :from_header(choice) {
     names = choice.format.names_of(record)
     if old @input_header is some(first) {
-      succeeds
-        == (choice.is_met(names, first.layout)
-          and (@plan.results is :fixed(_) or names == choice.format.names_of(first.line)))
+      succeeds == (names == choice.format.names_of(first.line))
     } else {
       succeeds or every layout: Layout { not choice.is_met(names, layout) }
     }
@@ -452,6 +451,9 @@ fn deal_input(edit input: io.Reader, format: Format) {
 
   claim before Job.deal(record) { is_one_record(format, record) }
 
+  // A header that's refused is never passed over.
+  claim if succeeds { Job.deal never failed }
+
   // Any header is looked for in the file's first record, and in no other.
   claim before Job.deal(_) { Job.start_file called }
   claim before Job.start_file { Job.deal never called }
@@ -482,7 +484,7 @@ fn deal_input(edit input: io.Reader, format: Format) {
 }
 
 fn deal_all(records: [[u8]]) {
-  claim if succeeds { dealt() == joined(records) }
+  claim if succeeds { dealt() == joined(records) and Job.deal never failed }
 
   for record in records { Job.deal(record) }
 }
