@@ -1,7 +1,7 @@
 # Notes
 
 ## Open questions about the spec
-1. What if the files' headers differ? The ticket doesn't say. With `--header`, a summarizer gets just one header and its records unchanged, so a file with other names, or another order, exits with 2. With `--skip-header`, a header has only ever been used to find the names in `--key`, so a file is refused only if it lacks one of those or has it in another column. So if two other columns change places, that isn't noticed. Should `--skip-header` insist on the same names too? That would also refuse files whose first line is a title with the date.
+None.
 
 ## Rules that must always hold
 1. Each of my records goes to exactly one summarizer, unchanged.
@@ -14,6 +14,7 @@
 8. With `--header`, my results come under exactly one header, which every command agreed on. No header is ever taken for a record, a subtotal or a result.
 9. Records that differ in any key field are never treated as one key, and records that match in all of them always are.
 10. Every file that I name is read to its end, in the order in which I named them, or I get an error and no results.
+11. Files whose headers differ are never totalled together.
 
 Rules 1 to 7 also hold with headers, and with keys of several columns. Rules 1 to 9 also hold with several files.
 

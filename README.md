@@ -44,7 +44,7 @@ It prints:
 
 - **Which files.** `-` is standard input, and may be given once. Any other file that's named twice is read twice. A pipe such as `<(zcat jan-03.csv.gz)` works, and an empty file adds nothing. Each is opened in its turn, so there can be more than the limit on open files.
 - **Mistakes.** If a file is missing or is also `--out`, the run exits with 2 before any command starts. One that can't be read exits with 2 as well. A pattern such as `jan-*.csv` matches only the files that exist, so to be told of a missing day, spell them out, as bash's `jan-{01..31}.csv` does.
-- **Each file is complete.** It may have its own byte-order mark or lack its last line feed, and its quotes have to close. With `--header` or `--skip-header`, each begins with a header. With `--header`, they must all have the same names in the same order, and the summarizers get the first. With `--skip-header`, only the names in `--key` are looked at, and each has to be in the same column in every file. Otherwise the run exits with 2.
+- **Each file is complete.** It may have its own byte-order mark or lack its last line feed, and its quotes have to close. With `--header` or `--skip-header`, each begins with a header. These must all have the same names in the same order, however the key is chosen, or the run exits with 2. So titles that differ by a date are refused too. With `--header`, the summarizers get the first.
 
 ## Tables
 
@@ -110,7 +110,7 @@ Proved, for every input:
 
 - **Reading (1, 10).** A file is cut into whole records, and no byte is lost, repeated or moved, except that a byte-order mark is dropped and a missing last line feed is added.
 - **Several files (10).** The files are read one after another, in the order of their list, and the run succeeds only if each was read from its start to its end.
-- **Each file's header (8).** With `--header`, a later file's header is accepted just if it has the same names as the first, in the same order. With `--skip-header`, it's accepted just if each name in `--key` is there once, in the same column as in the first. So if the key is chosen by number, `--skip-header` accepts any first line.
+- **Each file's header (8, 11).** With `--header` or `--skip-header`, a later file's header is accepted just if it has the same names as the first, in the same order. One that's refused fails the run.
 - **Keys (2, 9).** A record's key is its chosen fields, each without a final carriage return or CSV quotes, and depends on nothing else. Two keys are the same just if they match field by field.
 - **Names (8, 9).** A header's names are read as a key's fields are. A chosen name stands for the one column that has it, and is refused just if there's none or more than one.
 - **One child for each record (1, 2, 8).** If the run has headers, each file's first record is set aside. Every other record joins the end of exactly one child's queue, unchanged. It can leave that queue only once, and only for that child.

@@ -31,21 +31,13 @@ pub data Plan {
   results: Keying,
 }
 
-// Records aren't rearranged, so a file's keys have to be where the first file's are. So do all of
-// its columns, if the summarizers are told that they're under the first file's header.
-fn Plan.fits(self, header: Header, first: Header) -> Bool {
-  format = @records.format()
-  header.layout == first.layout
-    and (@results is :fixed(_) or format.names(header.line) == format.names(first.line))
-}
-
 pub data CommandFailed { role: Role, trouble: shell.Trouble }
 pub data Interrupted {}
 
 // A command's output ended inside quotes. An UnclosedQuote is about the input.
 pub data OutputCutShort { role: Role }
 
-// A later file's header doesn't fit the first.
+// A later file's header doesn't have the names of the first, in their order.
 pub data HeaderDiffers { line: List<u8>, first_line: List<u8> }
 
 pub type Flaw = unclosed_quote | bad_name(BadName) | differs(HeaderDiffers)
@@ -171,16 +163,17 @@ fn State.deal(edit self, record: [u8]) fails BadName | HeaderDiffers {
 
   match @keying {
     :from_header(choice) => {
-      header = Header { line: record, layout: choice.layout(choice.format.names(record)) }
+      names = choice.format.names(record)
+      layout = choice.layout(names)
       if @input_header is some(first) {
-        if not @plan.fits(header, first) {
+        if names != choice.format.names(first.line) {
           fail HeaderDiffers { line: record, first_line: first.line }
         }
       } else {
-        @input_header = header
+        @input_header = Header { line: record, layout }
       }
 
-      @keying = :fixed(header.layout)
+      @keying = :fixed(layout)
     }
     :fixed(layout) => {
       layout.read_key(record, edit @key)
