@@ -79,6 +79,18 @@ for slow in 1 2; do
     $monthly -r "$late"' | sed "$((SAMEKEY_CHILD == 2 ? 1 : 9))s/parts/\"&\"/"' -c 'awk -f merge.awk'
 done
 
+# Long headers are cut short in a message, so it also says where they differ.
+start=customer,amount,quantity,currency,order_date,ship_date,warehouse,sales_region,payment_method
+start=$start,invoice_number,discount_code
+printf '%s\n' "$start,net_price" acme,1 > net.csv
+printf '%s\n' "$start,gross_price" bo,2 > gross.csv
+check 2 '' 'column 12 is "gross_price" in the former and "net_price" in the latter' \
+  net.csv gross.csv --csv --header -r cat
+echo "$start,net_price" > head1.csv
+echo "$start" > head2.csv
+printf 'customer,amount\nacme,1\nbo,2\n' |
+  check 1 '' 'column 12' --csv --header -j 2 -r 'cat head$SAMEKEY_CHILD.csv; sed 1d'
+
 # A bad header stops the other commands at once, and leaves --out alone.
 echo old > saved
 check 1 '' 'no column named "total"' $monthly --result-key total,month -o saved -r '
