@@ -581,3 +581,48 @@ test "whatever fails, the results have every file's records, or there are none" 
 test "--out is all or nothing with several files too" with scenarios {
   with_tool(() => check_all_or_nothing("in in -q -d, -j2 -r join -o out"))
 }
+
+// The long ones are more than a message shows of a header, and differ only at their ends.
+type Name = short | long | other_long | empty
+
+fn Name.text(self) -> Text {
+  match self {
+    :short => "n"
+    :long => "{"x".repeat(150)}1"
+    :other_long => "{"x".repeat(150)}2"
+    :empty => ""
+  }
+}
+
+type FewNames = List<Name> where it.size <= 4
+
+fn header_of(names: [Name]) -> Text { "name" + names.map(name => ",{name.text()}").join("") }
+
+fn shown(name: Name?) -> Text {
+  if name is some(it) { "\"{it.text()}\"" } else { "missing" }
+}
+
+test "a message about two headers gives the first column that differs, with its names" (
+  common: FewNames,
+  rest: FewNames,
+  other_rest: FewNames,
+) with scenarios {
+  if rest.first() == other_rest.first() { return }
+  (header, other) = (header_of(common + rest), header_of(common + other_rest))
+  ending = "; column {common.size + 2} is {shown(rest.first())} in the former"
+    + " and {shown(other_rest.first())} in the latter\n"
+  with_tool(() => {
+    write_file("a", other)
+    write_file("b", header)
+    for option in ["--header", "--skip-header"] {
+      files = run_command("a b --csv {option} -r fail")
+      expect files.exit_code == 2 and files.stderr.ends_with(ending)
+    }
+
+    commands = run_command(
+      "--csv -j2 --hot-after 2 --header -r 'headed join {other}' -c 'headed join {header}'",
+      headed,
+    )
+    expect commands.exit_code == 1 and commands.stderr.ends_with(ending)
+  })
+}
