@@ -36,4 +36,5 @@ Rules 1 to 7 also hold with headers, and with keys of several columns. Rules 1 t
 - A file is read up to the size that it has when its turn comes. If it gets shorter while it's read, the run fails. So it does if a named file is gone by its turn, or is shorter than at the start of the run.
 - A folder, or a file that can't be opened, is refused before any command starts. A pipe or a device isn't opened until its turn.
 - A message about a file's header or quotes names the file if there are several, and otherwise calls it "the input".
+- A message that shows two headers cuts each to 100 bytes, and adds the first column that differs, with its whole name in each, or "missing".
 - `--out` can't be any of the inputs, though that can't be seen through a pipe. If the reader of standard output goes away, the exit code is 141, with no message.

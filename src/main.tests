@@ -6,10 +6,11 @@ import server/scenarios {
 // The stand-in reads lines such as "ann,3", and prints each key's values in the order that it got
 // them, as in "ann,3+1". The command "bracket" marks its results, and a few others misbehave.
 // After "headed", it insists on the header "name,n", and prints that or the command's last word.
+// After "any_header", it does the same without insisting.
 fn fake_shell() -> u8 {
   [_, command_line] = Env.args() else panic("sh gets -c and a command line")
   words = command_line.words().list()
-  is_headed = words[0] == "headed"
+  is_headed = words[0] is "headed" | "any_header"
   command = words[Int(is_headed)]
   input = io.read_stdin() catch _ { return 1 }
   if command == "fail" { return 3 }
@@ -19,7 +20,7 @@ fn fake_shell() -> u8 {
   text = input.utf8_lossy()
   lines = text.lines()
   if is_headed {
-    if lines.first() != "name,n" { return 9 }
+    if words[0] == "headed" and lines.first() != "name,n" { return 9 }
     Console.print(words.get(2) else "name,n")
   }
 
@@ -68,6 +69,11 @@ fn with_tool(scene: fn()) {
 
 fn refusal(exit_code: u8, message: Str) -> CommandResult {
   CommandResult { exit_code, stderr: "samekey: {message}\n" }
+}
+
+// Takes what's said of two headers, and the first column that differs, with its two names.
+fn difference(message: Str, column: Int, former: Str, latter: Str) -> Text {
+  "{message}; column {column} is {former} in the former and {latter} in the latter"
 }
 
 fn bad_option(message: Str) -> CommandResult { refusal(2, "{message} (see --help)") }
@@ -352,8 +358,9 @@ test "a command's header that's missing, differs or lacks a name gives no result
       == refusal(1, "the combiner printed no header")
     expect run_command("{options} -j1 -r silent", headed)
       == refusal(1, "summarizer 1 printed no header")
+    swapped = `the combiner printed the header "n,name", but summarizer 1 printed "name,n"`
     expect run_command("{options} -c 'headed join n,name'", headed)
-      == refusal(1, `the combiner printed the header "n,name", but summarizer 1 printed "name,n"`)
+      == refusal(1, difference(swapped, 1, `"n"`, `"name"`))
     expect run_command("{options} -j1 --result-key Name", headed)
       == refusal(1, `summarizer 1's header has no column named "Name"`)
     expect run_command("{options} --result-key name -c 'headed join name,name'", headed)
@@ -378,11 +385,18 @@ test "each file has a header of its own, and the summarizers get only the first"
 test "with --header, a file with other names, more, fewer or another order is refused"
     with scenarios {
   with_tool(() => {
-    line = each("name,N", "name,n,", "name", "n,name", "bob,2")
+    (line, column, name, first_name) = each(
+      ("name,N", 2, `"N"`, `"n"`),
+      ("name,n,", 3, `""`, "missing"),
+      ("name", 2, "missing", `"n"`),
+      ("n,name", 1, `"n"`, `"name"`),
+      ("bob,2", 1, `"bob"`, `"name"`),
+    )
+    message = "\"b\" has the header \"{line}\", but the first header was \"name,n\""
     write_file("a", "name,n\n{each("", "ann,1\n")}")
     write_file("b", "{line}\n{each("", "cy,3\n")}")
     expect run_command("a b --csv --header -r 'headed join'")
-      == refusal(2, "\"b\" has the header \"{line}\", but the first header was \"name,n\"")
+      == refusal(2, difference(message, column, name, first_name))
   })
 }
 
@@ -391,12 +405,14 @@ test "with --skip-header, a later file needs the same names, however the key is 
   with_tool(() => {
     write_file("a", "name,n\nann,1\n")
     options = "a - -q --csv --skip-header -r join"
-    expect run_command(options, input: "Monday\nann,2\n")
-      == refusal(2, `"standard input" has the header "Monday", but the first header was "name,n"`)
-    expect run_command("{options} -k name", input: "name,N\nann,2\n")
-      == refusal(2, `"standard input" has the header "name,N", but the first header was "name,n"`)
-    expect run_command("{options} -k name", input: "n,name\n2,ann\n")
-      == refusal(2, `"standard input" has the header "n,name", but the first header was "name,n"`)
+    (key, line, column, name, first_name) = each(
+      ("1", "Monday", 1, `"Monday"`, `"name"`),
+      ("name", "name,N", 2, `"N"`, `"n"`),
+      ("name", "n,name", 1, `"n"`, `"name"`),
+    )
+    message = "\"standard input\" has the header \"{line}\", but the first header was \"name,n\""
+    expect run_command("{options} -k {key}", input: "{line}\nann,2\n")
+      == refusal(2, difference(message, column, name, first_name))
     expect run_command("{options} -k name", input: "who,n\nann,2\n")
       == refusal(2, `"standard input"'s header has no column named "name"`)
   })
@@ -620,7 +636,7 @@ test "a message about two headers gives the first column that differs, with its 
     }
 
     commands = run_command(
-      "--csv -j2 --hot-after 2 --header -r 'headed join {other}' -c 'headed join {header}'",
+      "--csv -j2 --hot-after 2 --header -r 'headed join {other}' -c 'any_header join {header}'",
       headed,
     )
     expect commands.exit_code == 1 and commands.stderr.ends_with(ending)

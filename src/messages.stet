@@ -5,6 +5,7 @@ import ./headers { BadHeader }
 import ./job { BadInput, CommandFailed, HeaderDiffers, OutputCutShort }
 import ./keys
 import ./ledger { Mistake, Role }
+import ./records { Format }
 
 const max_shown_bytes = 100
 
@@ -48,23 +49,37 @@ fn for_name(whose: Str, bad: BadName) -> Text {
   "{whose}'s header has {problem} named \"{printable(bad.name)}\""
 }
 
-pub fn for_input(bad: BadInput, is_one_of_several: Bool) -> Text {
+// Says where two headers first differ. The names are shown whole, or they too could look the same.
+fn difference(format: Format, former: [u8], latter: [u8]) -> Text {
+  (names, others) = (format.names(former), format.names(latter))
+  var at = 0
+  while at < names.size and names.get(at) == others.get(at) { at += 1 }
+  "column {at + 1} is {name_at(names, at)} in the former and {name_at(others, at)} in the latter"
+}
+
+fn name_at(names: [List<u8>], at: Int) -> Text {
+  if names.get(at) is some(name) { "\"{printable(name)}\"" } else { "missing" }
+}
+
+pub fn for_input(bad: BadInput, format: Format, is_one_of_several: Bool) -> Text {
   whose = if is_one_of_several { "\"{printable(bad.name)}\"" } else { "the input" }
   match bad.flaw {
     :unclosed_quote => "{whose} has a quote that's never closed"
     :bad_name(name) => for_name(whose, name)
     :differs(HeaderDiffers { line, first_line }) =>
       "{whose} has the header {quoted(line)}, but the first header was {quoted(first_line)}"
+        + "; {difference(format, line, first_line)}"
   }
 }
 
-pub fn for_header(bad: BadHeader) -> Text {
+pub fn for_header(bad: BadHeader, format: Format) -> Text {
   who = name_of(bad.role)
   match bad.fault {
     :missing => "{who} printed no header"
     :bad_name(name) => for_name(who, name)
     :differs(line, other, other_line) =>
       "{who} printed the header {quoted(line)}, but {name_of(other)} printed {quoted(other_line)}"
+        + "; {difference(format, line, other_line)}"
   }
 }
 

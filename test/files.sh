@@ -57,7 +57,7 @@ printf 'customer,qty,amount\nacme,2,200\n' > moved.csv
 printf 'acme,7,1\nbo,1,1\n' > bare.csv
 printf 'customer,amount,qty\r' > quiet.csv
 printf '\357\273\277"customer",amount,"qty"\r\nbo,5,1\r\nacme,200,2' > quoted.csv
-check 2 '' moved.csv first.csv moved.csv --csv --skip-header -k customer -r "$total"
+check 2 '' 'column 2' first.csv moved.csv --csv --skip-header -k customer -r "$total"
 check 2 '' bare.csv first.csv bare.csv --csv --skip-header -r "$total"
 check 0 'acme,300\nbo,5\n' '3 records, 2 keys' \
   first.csv empty.csv quiet.csv quoted.csv --csv --skip-header -j 2 -r "$total"
