@@ -2,6 +2,7 @@
 import server/scenarios {
   CommandResult, check_all_or_nothing, read_file, run_command, start_command, write_file,
 }
+import sim
 
 // The stand-in reads lines such as "ann,3", and prints each key's values in the order that it got
 // them, as in "ann,3+1". The command "bracket" marks its results, and a few others misbehave.
@@ -640,5 +641,31 @@ test "a message about two headers gives the first column that differs, with its 
       headed,
     )
     expect commands.exit_code == 1 and commands.stderr.ends_with(ending)
+  })
+}
+
+test "whenever a file is rewritten, the results are those of one version, or it's said to have changed"
+    with scenarios {
+  // It takes several reads, and it's named twice.
+  export = "ann,1\n".repeat(1000)
+  rewritten = each("", "ann,2\n".repeat(800), "ann,2\n".repeat(1000), export + "ann,2\n")
+  operation = each(1..=40)
+  with_tool(() => {
+    command = "day day -q -d, -j1 -r join"
+    write_file("day", export)
+    before = run_command(command)
+    (during, change) = sim.pause_at_file_operation(
+      operation,
+      1m,
+      () => run_command(command),
+      _ => write_file("day", rewritten),
+    )
+
+    if operation == 40 { expect change is none }  // So no operation was left out.
+    if during.exit_code == 0 {
+      expect during == before or during == run_command(command)
+    } else {
+      expect during == refusal(2, `"day": it has changed since it was read`)
+    }
   })
 }
