@@ -15,6 +15,7 @@ None.
 9. Records that differ in any key field are never treated as one key, and records that match in all of them always are.
 10. Every file that I name is read to its end, in the order in which I named them, or I get an error and no results.
 11. Files whose headers differ are never totalled together.
+12. If a file's size or modification time changes before it's been read to its end, I get an error and no results.
 
 Rules 1 to 7 also hold with headers, and with keys of several columns. Rules 1 to 9 also hold with several files.
 
@@ -33,7 +34,7 @@ Rules 1 to 7 also hold with headers, and with keys of several columns. Rules 1 t
 - At the first failure, or at SIGHUP, SIGINT, SIGQUIT, SIGTERM or SIGXCPU, the commands get SIGTERM, and SIGKILL two seconds later. A command that failed is stopped first, and then the others. If this program is killed, so are they, and `--out`'s hidden temporary file stays.
 - A command fails the run if a process of its own outlasts its shell by a second, and that process is then stopped in the same way. It also fails the run if it reads from the terminal. What it writes to standard error is passed through.
 - Commands get only the standard three descriptors, so `3> log` doesn't reach them. They aren't cut off from the terminal, so under `stty tostop` a warning on standard error fails the run.
-- A file is read up to the size that it has when its turn comes. If it gets shorter while it's read, the run fails. So it does if a named file is gone by its turn, or is shorter than at the start of the run.
+- A change to a file is noticed when it's next read, so one that comes before its turn is reported only then. A named file that's gone by its turn fails the run as missing, and one that was replaced is judged by its size and time. Files in /sys are left unchecked, like those in /proc.
 - A folder, or a file that can't be opened, is refused before any command starts. A pipe or a device isn't opened until its turn.
 - A message about a file's header or quotes names the file if there are several, and otherwise calls it "the input".
 - A message that shows two headers cuts each to 100 bytes, and adds the first column that differs, with its whole name in each, or "missing".

@@ -46,6 +46,10 @@ It prints:
 - **Mistakes.** If a file is missing or is also `--out`, the run exits with 2 before any command starts. One that can't be read exits with 2 as well. A pattern such as `jan-*.csv` matches only the files that exist, so to be told of a missing day, spell them out, as bash's `jan-{01..31}.csv` does.
 - **Each file is complete.** It may have its own byte-order mark or lack its last line feed, and its quotes have to close. With `--header` or `--skip-header`, each begins with a header. These must all have the same names in the same order, however the key is chosen, or the run exits with 2. So titles that differ by a date are refused too. With `--header`, the summarizers get the first.
 
+## Files that change
+
+If a regular file's size or modification time changes between the start of the run and the end of its reading, the run exits with 2, and says which file has changed. That includes one that only grows, so pipe a live log through `cat`. A file that's removed or renamed over once its reading has begun is still read whole, in its old form. Pipes, devices and files in /proc aren't checked.
+
 ## Tables
 
 With `--header`, your commands can read columns by name, and so can `--key`. This totals by customer and month:

@@ -2,10 +2,20 @@
 // its turn comes, since there may be more of them than can be open at once.
 import cli
 import io
-import system
+import system { FileTime, Stat }
+import unix
 
-// `file` is none for standard input. `size` is what a regular file had at the start of the run.
-pub data Input { file: cli.File?, size: Size? }
+// The system makes up the files in these folders, and their times, as they're looked at.
+const made_up_folders: List<Text> = ["/proc/", "/sys/"]
+
+// A file has changed if this has.
+pub data Stamp { size: Int, modified: FileTime }
+
+// `file` is none for standard input. `stamp` is what a regular file had at the start of the run.
+pub data Input { file: cli.File?, stamp: Stamp? }
+
+// An input whose turn has come.
+pub type Source { pub readonly reader: io.Reader, file: io.File?, pub readonly stamp: Stamp? }
 
 pub data OutIsInput {}
 
@@ -22,7 +32,7 @@ pub fn check(files: [cli.File?], out: cli.File?) -> List<Input> {
 
   files.map(file => Input {
     file,
-    size: if file is some(named) { size_of(named.path()) } else { none },
+    stamp: if file is some(named) { first_stamp(named.path()) } else { none },
   })
 }
 
@@ -33,31 +43,63 @@ fn is_input(out: Path, file: Path?) -> Bool {
   redirected.kind is :file and io.stat(out) is some(existing) and existing.is_same_file(redirected)
 }
 
-fn size_of(path: Path) -> Size? {
+fn stamp_of(stat: Stat) -> Stamp { Stamp { size: stat.size, modified: stat.modified } }
+
+fn first_stamp(path: Path) -> Stamp? {
   match io.stat(path)?.kind {
     // Opening it shows whether it can be read, or why it isn't there.
-    some(:file) | none => io.reader(path).size()
+    some(:file) | none => {
+      file = io.open(path)
+      if is_made_up(file) { none } else { stamp_of(file.stat()) }
+    }
     some(:folder) => fail io.error(path, :is_folder)
     // To open a pipe and close it again would cut its writer off.
     some(_) => none
   }
 }
 
-// Whether the reader has all of this input before it.
-pub spec fn Input.is_at_start(self, reader: io.Reader) -> Bool {
-  reader.position() == 0
-    and reader.end == system.no_limit
-    and if @file is some(named) { reader.name == named.path().display() }
+fn is_made_up(file: io.File) -> Bool {
+  FileInfo.real_path_of(file.handle) is :ok(path)
+    and made_up_folders.any(folder => path.starts_with(folder))
 }
 
-pub fn Input.open(self) -> io.Reader {
+// Whether the source has all of this input before it, and holds it to the same stamp.
+pub spec fn Input.is_at_start(self, source: Source) -> Bool {
+  source.reader.position() == 0
+    and source.reader.end == system.no_limit
+    and source.stamp == @stamp
+    and if @file is some(named) { source.reader.name == named.path().display() }
+}
+
+pub fn Input.open(self) -> Source {
   claim if succeeds { @is_at_start(result) }
 
-  file = @file else return io.stdin()
-  reader = io.reader(file.path())
-  if @size is some(at_start) and reader.size() is some(now) and now < at_start {
-    fail io.error(file.path(), :changed)
+  named = @file else return Source { reader: io.stdin(), file: none, stamp: @stamp }
+  file = io.open(named.path())
+  Source { reader: file.reader(), file, stamp: @stamp }
+}
+
+// Like `io.Reader.fill`, but what it reads is from the file as it was at the start of the run.
+pub fn Source.fill(edit self, size: Int) -> Int {
+  filled = @reader.fill(size) catch failure {
+    // A file that has shrunk can't be read on, and the change is the better explanation.
+    @check_unchanged()
+    fail failure
   }
 
-  reader
+  @check_unchanged()
+  filled
+}
+
+pub fn Source.skip(edit self, size: Int) {
+  require 0 <= size <= @reader.buffered().size
+
+  @reader.skip(size)
+}
+
+// This asks the open file, since its name may be another's by now.
+fn Source.check_unchanged(self) {
+  if @stamp is some(at_start) and @file is some(file) and stamp_of(file.stat()) != at_start {
+    fail file.error(:changed)
+  }
 }

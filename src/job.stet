@@ -6,7 +6,7 @@ import tasks
 import ./columns { BadName, Keying }
 import ./dealer { Dealer, is_dealt }
 import ./headers { BadHeader, Header, Headers }
-import ./inputs { Input }
+import ./inputs { Input, Source }
 import ./ledger { Ledger, Mistake, Role }
 import ./records { Format, Layout, Splitter, UnclosedQuote, is_one_record, joined }
 import ./router { ChildCount, Policy, RecordCount, Route, Router }
@@ -317,7 +317,7 @@ fn State.finish(edit self, take cpu_times: List<Duration?>) -> Outcome {
 }
 
 // Reads `input`, and then each of `later`. The first failure stops everything else.
-pub fn run(plan: Plan, edit input: io.Reader, later: [Input]) -> Outcome {
+pub fn run(plan: Plan, edit input: Source, later: [Input]) -> Outcome {
   // There's an outcome only if the whole input was dealt, and every command ended well.
   claim if succeeds { deal_inputs returned _ and run_command never failed }
 
@@ -328,8 +328,8 @@ pub fn run(plan: Plan, edit input: io.Reader, later: [Input]) -> Outcome {
   claim never uses Job.file_line except [run_command]
   claim never uses shell.run except [run_command]
   claim deal_inputs.calls.size <= 1
-  claim before deal_inputs(reader, rest, _) {
-    identical(reader, old input) and identical(rest, later)
+  claim before deal_inputs(source, rest, _) {
+    identical(source, old input) and identical(rest, later)
   }
 
   claim before deal_input(_, format) { format == plan.records.format() }
@@ -356,10 +356,10 @@ pub fn run(plan: Plan, edit input: io.Reader, later: [Input]) -> Outcome {
   }
 }
 
-// What's left for this reader, if its file or stream holds `contents`.
-spec fn unread(input: io.Reader, contents: [u8]) -> [u8] {
-  end = min(contents.size, input.end)
-  contents[min(input.position(), end)..end]
+// What's left for this source, if its file or stream holds `contents`.
+spec fn unread(input: Source, contents: [u8]) -> [u8] {
+  end = min(contents.size, input.reader.end)
+  contents[min(input.reader.position(), end)..end]
 }
 
 spec fn with_last_line_feed(bytes: [u8]) -> [u8] {
@@ -370,17 +370,19 @@ spec fn without_mark(bytes: [u8]) -> [u8] {
   if bytes.starts_with(byte_order_mark) { bytes[byte_order_mark.size..] } else { bytes }
 }
 
-fn skip_byte_order_mark(edit input: io.Reader) {
-  claim input.name == old input.name
+fn skip_byte_order_mark(edit input: Source) {
+  claim input.reader.name == old input.reader.name
   claim every contents: List<u8> {
-    if succeeds and io.holds(input.name, contents) {
+    if succeeds and io.holds(input.reader.name, contents) {
       unread(input, contents) == without_mark(unread(old input, contents))
     }
   }
 
   // Waiting for more bytes than it takes to tell would hold back a short first record.
   for size in 1..=byte_order_mark.size {
-    if input.fill(size) < size or input.buffered()[size - 1] != byte_order_mark[size - 1] { return }
+    if input.fill(size) < size or input.reader.buffered()[size - 1] != byte_order_mark[size - 1] {
+      return
+    }
   }
 
   input.skip(byte_order_mark.size)
@@ -389,7 +391,7 @@ fn skip_byte_order_mark(edit input: io.Reader) {
 // The records that have been dealt so far, in order.
 spec fn dealt() -> [u8] { Job.deal.calls.flat_map(call => call.args.record + ['\n']) }
 
-fn deal_inputs(edit input: io.Reader, later: [Input], format: Format) {
+fn deal_inputs(edit input: Source, later: [Input], format: Format) {
   // Each file is opened in its turn, once all those before it have been dealt to their ends.
   claim before Input.open(next) {
     turn = Input.open.calls.size
@@ -397,10 +399,10 @@ fn deal_inputs(edit input: io.Reader, later: [Input], format: Format) {
   }
 
   // They're dealt in the order given, each from its start, and none is left out.
-  claim before deal_input(reader, _) {
+  claim before deal_input(source, _) {
     turn = deal_input.calls.size
     turn == Input.open.calls.size
-      and if turn == 0 { identical(reader, old input) } else { later[turn - 1].is_at_start(reader) }
+      and if turn == 0 { identical(source, old input) } else { later[turn - 1].is_at_start(source) }
   }
 
   claim if succeeds {
@@ -426,18 +428,18 @@ fn deal_inputs(edit input: io.Reader, later: [Input], format: Format) {
       else => fail failure
     }
 
-    fail BadInput { name: input.name, flaw }
+    fail BadInput { name: input.reader.name, flaw }
   }
 
   Job.end_input()
 }
 
 // Each file is complete in itself, so no record runs on from one into the next.
-fn deal_input(edit input: io.Reader, format: Format) {
+fn deal_input(edit input: Source, format: Format) {
   // The records add up to the input, with a line feed at the end if it had none.
   claim never uses files except [files.read]
   claim every contents: List<u8> {
-    if succeeds and io.holds(input.name, contents) {
+    if succeeds and io.holds(input.reader.name, contents) {
       dealt() == with_last_line_feed(without_mark(unread(old input, contents)))
     }
   }
@@ -455,16 +457,16 @@ fn deal_input(edit input: io.Reader, format: Format) {
   skip_byte_order_mark(edit input)
   var splitter = Splitter.new(format)
   while input.fill(1) > 0 {
-    invariant input.name == old input.name and splitter.format == format
+    invariant input.reader.name == old input.reader.name and splitter.format == format
     invariant every contents: List<u8> {
-      if io.holds(input.name, contents) {
+      if io.holds(input.reader.name, contents) {
         dealt() + splitter.unfinished + unread(input, contents)
           == without_mark(unread(old input, contents))
       }
     }
 
-    deal_all(splitter.add(input.buffered()).records())
-    input.skip(input.buffered().size)
+    deal_all(splitter.add(input.reader.buffered()).records())
+    input.skip(input.reader.buffered().size)
     batch_filled.wake_all()
 
     // Reading a file never waits, so the other tasks have to be given their turn.

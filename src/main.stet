@@ -7,7 +7,7 @@ import tasks
 import unix
 import ./columns { Choice, Column, Columns, Keying }
 import ./headers
-import ./inputs { Input, OutIsInput }
+import ./inputs { Input, OutIsInput, Source }
 import ./job { Plan }
 import ./ledger
 import ./messages
@@ -130,7 +130,7 @@ fn Options.sources(self) -> List<cli.File?> {
 // Writes nothing until every result has been checked. Returns the report.
 fn summarize(
   plan: Plan,
-  edit input: io.Reader,
+  edit input: Source,
   later: [Input],
   write: fn([u8]) fails io.Error,
 ) -> Text {

@@ -104,9 +104,7 @@ meanwhile() {
   timeout 60 sh -c "exec 3> one; $1" &
 }
 
-meanwhile 'echo acme,4 >> late.csv'
-check 0 'acme,7\n' '3 records' one late.csv --csv -r "$total"
-for change in 'rm late.csv' 'echo acme,1 > late.csv'; do
+for change in 'rm late.csv' 'echo acme,1 > late.csv' 'echo acme,4 >> late.csv'; do
   meanwhile "$change"
   check 2 '' late.csv one late.csv --csv -r "$total"
 done
