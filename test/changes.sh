@@ -10,6 +10,18 @@ yes acme,1 | head -1000000 > big.csv
 check 2 '' '"big.csv": it has changed' \
   big.csv --csv -r "sleep 0.4; yes acme,2 | head -1000000 > big.csv; $total"
 
+# A file on standard input may have been read from already, be open for writing too, or come last.
+changed='"standard input": it has changed'
+cutting="truncate -s 700000 big.csv; $total"
+yes acme,1 | head -1000000 > big.csv
+{ read -r _; check 0 'acme,999999\n' '1 key' --csv -r "$total"; } < big.csv
+{ read -r _; check 2 '' "$changed" --csv -r "$cutting"; } < big.csv
+yes acme,1 | head -1000000 > big.csv
+check 2 '' "$changed" --csv -r "$cutting" <> big.csv
+yes acme,1 | head -1000000 > big.csv
+echo acme,5 > late.csv
+check 2 '' "$changed" big.csv - --csv -r ": > late.csv; $total" < late.csv
+
 # Each way of giving the file data.csv to the program, and what a message calls it then.
 by_name() { name=data.csv; run data.csv; }
 by_link() { name=link; ln -s data.csv link; run link; }
