@@ -26,7 +26,11 @@ check 2 '' "$changed" big.csv - --csv -r ": > late.csv; $total" < late.csv
 by_name() { name=data.csv; run data.csv; }
 by_link() { name=link; ln -s data.csv link; run link; }
 by_descriptor() { name=/dev/fd/4; run /dev/fd/4 4< data.csv; }
-ways='by_name by_link by_descriptor'
+by_device() { name=/dev/stdin; run /dev/stdin < data.csv; }
+redirected() { name='standard input'; run - < data.csv; }
+also_for_writing() { name='standard input'; run - <> data.csv; }
+after_a_line() { name='standard input'; { read -r _; whole=acme,299999; run -; } < data.csv; }
+ways='by_name by_link by_descriptor by_device redirected also_for_writing after_a_line'
 
 # Each changes its size, its time or both. Some leave what would be an error of another kind.
 grow() { echo 'echo acme,1 >> data.csv'; }
@@ -43,7 +47,7 @@ changes='grow grow_in_no_time shrink empty overwrite other_keys open_quote new_t
 # Takes a way, a moment and a command line that changes the file. It works in a new folder, and
 # leaves the exit code in $code.
 try() {
-  case_name=$* moment=$2 change=$3
+  case_name=$* moment=$2 change=$3 whole=acme,300000
   cd "$(mktemp -d -p "$top")"
   cp -p ../original .
   cp -p original data.csv
@@ -72,7 +76,7 @@ is_refused() {
 }
 
 is_whole() {
-  [ "$code" = 0 ] && [ "$(cat out)" = acme,300000 ] ||
+  [ "$code" = 0 ] && [ "$(cat out)" = "$whole" ] ||
     fail "$case_name: it gave $code: $(head -3 out err)"
   rm -r "$PWD"
 }
@@ -101,6 +105,6 @@ try by_name before_its_turn 'yes acme,2 | head -400000 > new.csv; mv new.csv dat
 cd "$top"
 mkfifo pipe
 timeout 60 sh -c 'exec > pipe; echo a; sleep 0.1; echo b' &
-"$PROGRAM" pipe /proc/net/dev /proc/version /dev/null -q -r uniq > out
+"$PROGRAM" pipe /proc/net/dev - /dev/null -q -r uniq < /proc/version > out
 wait
 test "$(wc -l < out)" = "$(($(wc -l < /proc/net/dev) + 3))"
