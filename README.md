@@ -48,7 +48,7 @@ It prints:
 
 ## Files that change
 
-If a regular file's size or modification time changes between the start of the run and the end of its reading, the run exits with 2, and says which file has changed. That includes one that only grows, so pipe a live log through `cat`. A file that's removed or renamed over once its reading has begun is still read whole, in its old form. Pipes, devices and files in /proc aren't checked.
+If a regular file's size or modification time changes between the start of the run and the end of its reading, the run exits with 2, and says which file has changed. That includes a file on standard input, and one that only grows, so pipe a live log through `cat`. A file that's removed or renamed over once its reading has begun is still read whole, in its old form. Pipes, devices and files in /proc aren't checked.
 
 ## Tables
 

@@ -32,18 +32,26 @@ pub fn check(files: [cli.File?], out: cli.File?) -> List<Input> {
 
   files.map(file => Input {
     file,
-    stamp: if file is some(named) { first_stamp(named.path()) } else { none },
+    stamp: if file is some(named) { first_stamp(named.path()) } else { stdin_stamp() },
   })
 }
 
+// The regular file that standard input is redirected from, even if it has lost its name.
 // `io.open_stdin` won't do, since it doesn't see a file that's been read from, or can be written.
+fn redirected_file() -> Stat? {
+  stat = try io.stat("/dev/stdin")
+  if stat.kind is :file { stat } else { none }
+}
+
 fn is_input(out: Path, file: Path?) -> Bool {
   if file is some(path) { return io.is_same_file(path, out) }
-  redirected = io.stat("/dev/stdin") else return false
-  redirected.kind is :file and io.stat(out) is some(existing) and existing.is_same_file(redirected)
+  redirected = redirected_file() else return false
+  io.stat(out) is some(existing) and existing.is_same_file(redirected)
 }
 
 fn stamp_of(stat: Stat) -> Stamp { Stamp { size: stat.size, modified: stat.modified } }
+
+fn stdin_stamp() -> Stamp? { stamp_of(try redirected_file()) }
 
 fn first_stamp(path: Path) -> Stamp? {
   match io.stat(path)?.kind {
@@ -99,7 +107,7 @@ pub fn Source.skip(edit self, size: Int) {
 
 // This asks the open file, since its name may be another's by now.
 fn Source.check_unchanged(self) {
-  if @stamp is some(at_start) and @file is some(file) and stamp_of(file.stat()) != at_start {
-    fail file.error(:changed)
-  }
+  at_start = @stamp else return
+  now = if @file is some(file) { stamp_of(file.stat()) } else { stdin_stamp() }
+  if now != at_start { fail io.Error { path: @reader.name, reason: :changed } }
 }
