@@ -50,6 +50,8 @@ It prints:
 
 If a regular file's size or modification time changes between the start of the run and the end of its reading, the run exits with 2, and says which file has changed. That includes a file on standard input, and one that only grows, so pipe a live log through `cat`. A file that's removed or renamed over once its reading has begun is still read whole, in its old form. Pipes, devices and files in /proc aren't checked.
 
+A change that keeps both the size and the time isn't noticed, and can give wrong totals. That's so if the time is put back, as by `touch -r`, or if the change comes within one tick of the disk's clock after the last.
+
 ## Tables
 
 With `--header`, your commands can read columns by name, and so can `--key`. This totals by customer and month:
@@ -114,6 +116,7 @@ Proved, for every input:
 
 - **Reading (1, 10).** A file is cut into whole records, and no byte is lost, repeated or moved, except that a byte-order mark is dropped and a missing last line feed is added.
 - **Several files (10).** The files are read one after another, in the order of their list, and the run succeeds only if each was read from its start to its end.
+- **Files that change (12).** If a file's size and time were taken at the start, then after every read of it the system is asked for them again, and the run fails unless they're the same. Which files they're taken for, and that it's the right file that is asked about, are only tested.
 - **Each file's header (8, 11).** With `--header` or `--skip-header`, a later file's header is accepted just if it has the same names as the first, in the same order. One that's refused fails the run.
 - **Keys (2, 9).** A record's key is its chosen fields, each without a final carriage return or CSV quotes, and depends on nothing else. Two keys are the same just if they match field by field.
 - **Names (8, 9).** A header's names are read as a key's fields are. A chosen name stands for the one column that has it, and is refused just if there's none or more than one.
@@ -125,14 +128,14 @@ Proved, for every input:
 - **Results (4, 5).** Each key's one result is the combiner's line if the key was split, and otherwise its one child's. Without `--out`, no result is printed until every key has one, all the input has been read, and every command that ran has exited with 0.
 - **Stopping (7).** The system is told to stop any command that hasn't been seen to exit with 0, along with the processes that it started.
 
-The proofs about reading suppose that each file is finished, and doesn't change during the run. A pipe whose writer fails looks finished, and a file that's being written or rewritten isn't always noticed. Either can give wrong totals with exit code 0. REVIEWS.md has examples.
+The proofs about reading suppose that each file is finished, and doesn't change unnoticed. A pipe whose writer fails looks finished, and so does a file whose writer pauses for the whole of its reading. Either can give wrong totals with exit code 0.
 
 The proofs stop at the options, the pipes, the output and the exit code. These are only tested:
 
 - **Against a model, on drawn inputs and in simulations:** that your options and your list of files are the ones that the run uses; opening the first file and standard input; starting each child once; that the headers, records, subtotals and printed lines get through the pipes whole and in order; that summarizer 1 runs whenever there's a record; writing out its header and the results; and that `--out` is all or nothing.
 - **With fixed examples:** the report, the messages and the exit codes.
 - **Against another CSV writer:** where a CSV quote opens and closes. The proofs above take that rule from the code, so they wouldn't show a mistake in it. CSV with no quotes is proved to be cut at every line feed and delimiter.
-- **With real files:** that `--out` is refused if it's any of the inputs, whether that's named, linked or redirected; that a missing file is refused before any command starts; that a named file that's removed or cut short before its turn fails the run; that pipes can be filled in turn; and that 3,653 files can be read under a limit of 1,024 open files.
+- **With real files:** that `--out` is refused if it's any of the inputs, whether that's named, linked or redirected; that a missing file is refused before any command starts; that a named file that's removed before its turn fails the run; that a change of size or time fails it, before the file's turn or during it, whether the file is named or redirected, and that a later change, a removal or a rename doesn't; that pipes can be filled in turn; and that 3,653 files can be read under a limit of 1,024 open files.
 - **With real processes (6):** that nothing jams when a summarizer or the combiner prints more than a pipe holds, before, while or after it reads, or when a header is that long.
 - **With real processes (7):** that no command outlives the run, after a failure, a child that can't be started, a read of the terminal, or SIGHUP, SIGINT, SIGQUIT, SIGTERM, SIGXCPU or SIGKILL while either kind of command runs. The same goes for a process that outlasts its shell.
 

@@ -16,6 +16,7 @@ pub data Input { file: cli.File?, stamp: Stamp? }
 
 // An input whose turn has come.
 pub type Source { pub readonly reader: io.Reader, file: io.File?, pub readonly stamp: Stamp? }
+  claim every method { @stamp == old @stamp }
 
 pub data OutIsInput {}
 
@@ -87,8 +88,18 @@ pub fn Input.open(self) -> Source {
   Source { reader: file.reader(), file, stamp: @stamp }
 }
 
+spec fn Stamp.is_of(self, stat: Stat) -> Bool { stat.size == @size and stat.modified == @modified }
+
 // Like `io.Reader.fill`, but what it reads is from the file as it was at the start of the run.
 pub fn Source.fill(edit self, size: Int) -> Int {
+  // Whatever was read, the system was asked afterward, and gave the size and time of the start.
+  claim if succeeds and old @stamp is some(at_start) {
+    after io.Reader.fill(_, _) returned _ {
+      (any io.File.stat(_) returned now { at_start.is_of(now) })
+        or (any io.stat(_) returned some(now) { at_start.is_of(now) })
+    }
+  }
+
   filled = @reader.fill(size) catch failure {
     // A file that has shrunk can't be read on, and the change is the better explanation.
     @check_unchanged()

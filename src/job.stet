@@ -372,6 +372,7 @@ spec fn without_mark(bytes: [u8]) -> [u8] {
 
 fn skip_byte_order_mark(edit input: Source) {
   claim input.reader.name == old input.reader.name
+  claim if succeeds { Source.fill never failed }
   claim every contents: List<u8> {
     if succeeds and io.holds(input.reader.name, contents) {
       unread(input, contents) == without_mark(unread(old input, contents))
@@ -446,8 +447,9 @@ fn deal_input(edit input: Source, format: Format) {
 
   claim before Job.deal(record) { is_one_record(format, record) }
 
-  // A header that's refused is never passed over.
-  claim if succeeds { Job.deal never failed }
+  // Neither a header that's refused nor a change to the file is ever passed over.
+  claim if succeeds { Job.deal never failed and Source.fill never failed }
+  claim never uses io.Reader.fill except [Source.fill]
 
   // Any header is looked for in the file's first record, and in no other.
   claim before Job.deal(_) { Job.start_file called }
