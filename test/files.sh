@@ -62,6 +62,18 @@ check 2 '' bare.csv first.csv bare.csv --csv --skip-header -r "$total"
 check 0 'acme,300\nbo,5\n' '3 records, 2 keys' \
   first.csv empty.csv quiet.csv quoted.csv --csv --skip-header -j 2 -r "$total"
 
+# A file whose lines end in a carriage return alone is refused, ahead of any complaint about its
+# header. Other carriage returns are passed on.
+printf 'acme,1000\rbo,2000\racme,5\r' | check 2 '' 'carriage return' --csv -r "$total"
+printf 'customer,amount,note\racme,1000,"two\nlines"\rbo,2000,none' > mac.csv
+check 2 '' 'the input has a carriage return' mac.csv --csv --header -k note -r cat
+check 2 '' '"mac.csv" has a carriage return' first.csv mac.csv --csv --skip-header -r cat
+printf 'acme,"x\ry"' > inside.csv
+printf 'bo,2\r' > last.csv
+printf 'cy,x\ry\ndi,x\ry' > two.csv
+check 0 'acme,"x\ry"\nbo,2\r\ncy,x\ry\ndi,x\ry\n' '4 records, 4 keys' \
+  inside.csv last.csv two.csv --csv -j 2 -r cat
+
 # These are noticed before any command starts.
 ln -s nowhere dangling
 mkdir folder
