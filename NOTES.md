@@ -36,6 +36,7 @@ Rules 1 to 7 also hold with headers, and with keys of several columns. Rules 1 t
 - Commands get only the standard three descriptors, so `3> log` doesn't reach them. They aren't cut off from the terminal, so under `stty tostop` a warning on standard error fails the run.
 - A change to a file is noticed when it's next read, so one that comes before its turn is reported only then. A named file that's gone by its turn fails the run as missing, and one that was replaced is judged by its size and time. Files in /sys are left unchecked, like those in /proc.
 - A folder, or a file that can't be opened, is refused before any command starts. A pipe or a device isn't opened until its turn.
-- A message about a file's header or quotes names the file if there are several, and otherwise calls it "the input".
+- A file that's refused for its carriage returns may also seem to have an unclosed quote, and the message is then about the carriage returns.
+- A message about a file's header, quotes or carriage returns names the file if there are several, and otherwise calls it "the input".
 - A message that shows two headers cuts each to 100 bytes, and adds the first column that differs, with its whole name in each, or "missing".
 - `--out` can't be any of the inputs, though that can't be seen through a pipe. If the reader of standard output goes away, the exit code is 141, with no message.

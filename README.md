@@ -46,6 +46,12 @@ It prints:
 - **Mistakes.** If a file is missing or is also `--out`, the run exits with 2 before any command starts. One that can't be read exits with 2 as well. A pattern such as `jan-*.csv` matches only the files that exist, so to be told of a missing day, spell them out, as bash's `jan-{01..31}.csv` does.
 - **Each file is complete.** It may have its own byte-order mark or lack its last line feed, and its quotes have to close. With `--header` or `--skip-header`, each begins with a header. These must all have the same names in the same order, however the key is chosen, or the run exits with 2. So titles that differ by a date are refused too. With `--header`, the summarizers get the first.
 
+## Line endings
+
+Lines end in a line feed, or in a carriage return and a line feed. An input whose lines end in a carriage return alone, as in Excel's "CSV (Macintosh)", would be one long record, so it's refused with exit code 2. That goes for any file or pipe that's a single record or header with no final line feed, and has a carriage return outside CSV quotes before its last byte. `tr '\r' '\n'` converts one.
+
+Mixed line endings aren't noticed. If an input has even one line feed outside quotes, its other carriage returns are passed on as part of the records, and can give wrong totals.
+
 ## Files that change
 
 If a regular file's size or modification time changes between the start of the run and the end of its reading, the run exits with 2, and says which file has changed. That includes a file on standard input, and one that only grows, so pipe a live log through `cat`. A file that's removed or renamed over once its reading has begun is still read whole, in its old form. Pipes, devices and files in /proc aren't checked.
@@ -132,7 +138,7 @@ The proofs about reading suppose that each file is finished, and doesn't change 
 
 The proofs stop at the options, the pipes, the output and the exit code. These are only tested:
 
-- **Against a model, on drawn inputs and in simulations:** that your options and your list of files are the ones that the run uses; opening the first file and standard input; starting each child once; that the headers, records, subtotals and printed lines get through the pipes whole and in order; that summarizer 1 runs whenever there's a record; writing out its header and the results; and that `--out` is all or nothing.
+- **Against a model, on drawn inputs and in simulations:** that your options and your list of files are the ones that the run uses; opening the first file and standard input; refusing lines that end in a carriage return alone; starting each child once; that the headers, records, subtotals and printed lines get through the pipes whole and in order; that summarizer 1 runs whenever there's a record; writing out its header and the results; and that `--out` is all or nothing.
 - **With fixed examples:** the report, the messages and the exit codes.
 - **Against another CSV writer:** where a CSV quote opens and closes. The proofs above take that rule from the code, so they wouldn't show a mistake in it. CSV with no quotes is proved to be cut at every line feed and delimiter.
 - **With real files:** that `--out` is refused if it's any of the inputs, whether that's named, linked or redirected; that a missing file is refused before any command starts; that a named file that's removed before its turn fails the run; that a change of size or time fails it, before the file's turn or during it, whether the file is named or redirected, and that a later change, a removal or a rename doesn't; that pipes can be filled in turn; and that 3,653 files can be read under a limit of 1,024 open files.

@@ -40,7 +40,10 @@ pub data OutputCutShort { role: Role }
 // A later file's header doesn't have the names of the first, in their order.
 pub data HeaderDiffers { line: List<u8>, first_line: List<u8> }
 
-pub type Flaw = unclosed_quote | bad_name(BadName) | differs(HeaderDiffers)
+// A file's lines seem to end in a carriage return alone.
+data CarriageReturns {}
+
+pub type Flaw = unclosed_quote | carriage_returns | bad_name(BadName) | differs(HeaderDiffers)
 pub data BadInput { name: Text, flaw: Flaw }
 
 pub data Outcome { router: Router, ledger: Ledger, headers: Headers, cpu_times: List<Duration?> }
@@ -424,6 +427,7 @@ fn deal_inputs(edit input: Source, later: [Input], format: Format) {
   } catch failure {
     flaw: Flaw = match failure {
       UnclosedQuote(_) => :unclosed_quote
+      CarriageReturns(_) => :carriage_returns
       BadName(bad) => :bad_name(bad)
       HeaderDiffers(differs) => :differs(differs)
       else => fail failure
@@ -457,7 +461,7 @@ fn deal_input(edit input: Source, format: Format) {
 
   Job.start_file()
   skip_byte_order_mark(edit input)
-  var splitter = Splitter.new(format)
+  var splitter = Splitter.new(format), has_ended_record = false
   while input.fill(1) > 0 {
     invariant input.reader.name == old input.reader.name and splitter.format == format
     invariant every contents: List<u8> {
@@ -467,7 +471,9 @@ fn deal_input(edit input: Source, format: Format) {
       }
     }
 
-    deal_all(splitter.add(input.reader.buffered()).records())
+    cut = splitter.add(input.reader.buffered())
+    if not cut.is_empty() { has_ended_record = true }
+    deal_all(cut.records())
     input.skip(input.reader.buffered().size)
     batch_filled.wake_all()
 
@@ -477,6 +483,7 @@ fn deal_input(edit input: Source, format: Format) {
     }
   }
 
+  if not has_ended_record and splitter.has_inner_return() { fail CarriageReturns {} }
   if splitter.finish() is some(record) { Job.deal(record) }
 }
 

@@ -176,6 +176,15 @@ test "a quote that's never closed is blamed on the input or the command that has
   })
 }
 
+test "carriage returns are blamed ahead of a quote that they made seem unclosed" with scenarios {
+  with_tool(() => {
+    expect run_command("--csv -r join", input: "ann,1\r\"bob,\",2\r").stderr
+      .contains("carriage return")
+    expect run_command("--csv -r join", input: "ann\r,\"1\n")
+      == refusal(2, "the input has a quote that's never closed")
+  })
+}
+
 test "a header and a byte-order mark aren't records" with scenarios {
   with_tool(() => {
     expect run_command("--csv -r join --skip-header", input: "name,n\nann,1\n").stdout == "ann,1\n"

@@ -65,6 +65,8 @@ pub fn for_input(bad: BadInput, format: Format, is_one_of_several: Bool) -> Text
   whose = if is_one_of_several { "\"{printable(bad.name)}\"" } else { "the input" }
   match bad.flaw {
     :unclosed_quote => "{whose} has a quote that's never closed"
+    :carriage_returns =>
+      "{whose} has a carriage return in its only record, but lines have to end in a line feed"
     :bad_name(name) => for_name(whose, name)
     :differs(HeaderDiffers { line, first_line }) =>
       "{whose} has the header {quoted(line)}, but the first header was {quoted(first_line)}"

@@ -319,6 +319,8 @@ proof fn reads_on(format: Format, start: Place, first: [u8], second: [u8]) {
 // may have begun in an earlier chunk.
 pub type Cut { first: List<u8>? = none, others: List<[u8]> = [] }
 
+pub fn Cut.is_empty(self) -> Bool { @first is none }
+
 pub fn Cut.records(self) -> List<[u8]> {
   claim result == @listed()
 
@@ -396,6 +398,20 @@ fn find_end(format: Format, bytes: [u8], edit place: Place) -> Int? {
   }
 
   none
+}
+
+// Whether the unfinished record has no final line feed, and has a carriage return that's outside
+// quotes and isn't its last byte.
+pub fn Splitter.has_inner_return(self) -> Bool {
+  last = @unfinished.last() else return false
+  if last == '\n' { return false }
+  var place = Place.field_start
+  for byte in @unfinished[..@unfinished.size - 1] {
+    if byte == '\r' and place is not :in_quotes { return true }
+    if @format is :csv(delimiter) { place = next_place(place, symbol_of(byte, delimiter)) }
+  }
+
+  false
 }
 
 // Returns the last record, if no line feed followed it.
