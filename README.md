@@ -110,6 +110,8 @@ Both are run by `sh -c`, and must read all of their input and exit with 0. A pip
 - **The summarizer** reads records, and prints exactly one line for each key that it got, with the key spelled as it was. `$SAMEKEY_CHILD` is its number, from 1. The copies mustn't wait for each other, as for a lock, since one that stops reading holds up the input of all.
 - **The combiner** runs once, at the end, if any key was split. It reads the summarizers' lines for those keys, with each key's lines together, and prints exactly one line for each key, laid out the same way. A split key's records are dealt out in no useful order, so sums, counts and maximums combine, but "the latest" needs a timestamp, and a mean needs its sum and count.
 
+Each command runs under a **tracker**, a child process that `ps` shows as `stet-exec`. If samekey is killed, the trackers stop the commands, and if a tracker is killed, samekey stops that command and exits with 1. But SIGKILL to samekey and its children at once, or to samekey before it has finished that job, leaves nobody to do it, and the commands' processes may run on.
+
 A key is **hot** when, going by the records so far, it has at least `--hot-after` records, it has over half of a child's fair share, and its child is more than a quarter over that share. With a combiner, its records then go to whichever child has had the fewest. That can also split a key that's only common at the start, as in a sorted file.
 
 The input is streamed, but every key and its result stay in memory, at about 170 bytes for a short one. One core does the routing, at around 5 million records a second on the machine where it was written, so the heavier the summarizer, the more there is to gain. A record is scanned from its start for each key field, so a key of dozens of columns is far slower.
@@ -132,7 +134,7 @@ Proved, for every input:
 - **Your commands' other lines (4, 5).** A line is accepted just if it's that command's first for its key, and the key is that command's to answer for. A child answers for the keys that it got records of, and the combiner for those that were split.
 - **Combining (4).** The subtotals gathered for the combiner are, for each split key, one line from every child that got some of its records, and nothing else. Each key's lines are together. If one is missing, the combiner isn't started.
 - **Results (4, 5).** Each key's one result is the combiner's line if the key was split, and otherwise its one child's. Without `--out`, no result is printed until every key has one, all the input has been read, and every command that ran has exited with 0.
-- **Stopping (7).** The system is told to stop any command that hasn't been seen to exit with 0, along with the processes that it started.
+- **Stopping (7).** The system is told to stop any command that hasn't been seen to exit with 0, along with the processes that it started. If it ends by SIGKILL, as when its tracker is killed, samekey goes on to stop what's left. Finding and signaling those is only tested.
 
 The proofs about reading suppose that each file is finished, and doesn't change unnoticed. A pipe whose writer fails looks finished, and so does a file whose writer pauses for the whole of its reading. Either can give wrong totals with exit code 0.
 
@@ -143,7 +145,7 @@ The proofs stop at the options, the pipes, the output and the exit code. These a
 - **Against another CSV writer:** where a CSV quote opens and closes. The proofs above take that rule from the code, so they wouldn't show a mistake in it. CSV with no quotes is proved to be cut at every line feed and delimiter.
 - **With real files:** that `--out` is refused if it's any of the inputs, whether that's named, linked or redirected; that a missing file is refused before any command starts; that a named file that's removed before its turn fails the run; that a change of size or time fails it, before the file's turn or during it, whether the file is named or redirected, and that a later change, a removal or a rename doesn't; that pipes can be filled in turn; and that 3,653 files can be read under a limit of 1,024 open files.
 - **With real processes (6):** that nothing jams when a summarizer or the combiner prints more than a pipe holds, before, while or after it reads, or when a header is that long.
-- **With real processes (7):** that no command outlives the run, after a failure, a child that can't be started, a read of the terminal, or SIGHUP, SIGINT, SIGQUIT, SIGTERM, SIGXCPU or SIGKILL while either kind of command runs. The same goes for a process that outlasts its shell.
+- **With real processes (7):** that no command outlives the run, after a failure, a child that can't be started, a read of the terminal, or SIGHUP, SIGINT, SIGQUIT, SIGTERM, SIGXCPU or SIGKILL while either kind of command runs. The same goes for a process that outlasts its shell, and for a command whose tracker is killed at any stage.
 
 Checked on every run: that your commands exit with 0, leave no input in their pipe and leave no process running. Nothing can check that their arithmetic is right.
 

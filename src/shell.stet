@@ -2,6 +2,8 @@
 import exec
 import net
 import tasks
+import unix
+import ./orphans { Orphans }
 
 // How long a command has to clean up, between SIGTERM and SIGKILL.
 pub const grace = 2s
@@ -40,6 +42,10 @@ pub fn run<E>(
   claim after start returned _ { Exec.wait returned :exited(0) or exec.stop called }
   claim before exec.start(_, options) { options.group is :tree(_) }
 
+  // If its tracker may have been killed, what that leaves has come to this program, and is stopped.
+  claim before exec.start(_, _) { Orphans.adopt returned _ }
+  claim after exec.stop(_, _, _) returned :killed(9) { orphans.stop called }
+
   // The child gets a copy of the read end. Ours shows afterward whether it left any input in the
   // pipe, which a successful write doesn't.
   (read_end, write_end) = match Exec.pipe() {
@@ -61,12 +67,17 @@ pub fn run<E>(
     },
   ) catch failure {
     // We haven't closed an unfinished input, so the child can't take a part of it for the whole.
-    _ = exec.stop(child, :term, grace)
+    if not is_tracked_to_end(exec.stop(child, :term, grace)) { orphans.stop(grace) }
     fail failure
   }
 
   :ok(user_micros, system_micros, _) = Exec.resource_usage(child) else return none
   1us * (user_micros + system_micros)
+}
+
+// Only SIGKILL ends a tracker early, and that looks the same as its ending the shell.
+fn is_tracked_to_end(end: exec.StopResult) -> Bool {
+  end is :exited(_) or (end is :killed(signal) and signal != unix.SignalKind.kill.number)
 }
 
 fn start(line: Str, variables: [exec.Variable], input: net.Conn) -> exec.Child {
@@ -81,10 +92,16 @@ fn start(line: Str, variables: [exec.Variable], input: net.Conn) -> exec.Child {
     ends_group: :after(grace),
   }
 
+  Orphans.adopt() catch cause { fail Trouble.not_started("{cause}") }
   match exec.start(exec.any_program("sh", ["-c", line]), options) {
     :started(child) => child
     :not_runnable => fail Trouble.not_started("sh isn't a program")
-    :failed(cause) => fail Trouble.not_started("{cause}")
+    :failed(cause) => {
+      // The command may be running, if its tracker was killed before it could say so. With too many
+      // files open it never got that far, and there'd be no way to look.
+      if cause is not :too_many { orphans.stop(grace) }
+      fail Trouble.not_started("{cause}")
+    }
   }
 }
 

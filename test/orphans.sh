@@ -57,7 +57,8 @@ trap 'echo >> terms.$SAMEKEY_CHILD' TERM
 echo $! > reader.$SAMEKEY_CHILD; echo $$ > pid.$SAMEKEY_CHILD
 for _ in $(seq 200); do sleep 0.1; done
 END
-  timeout 60 "$PROGRAM" input -j8 -r 'echo $PPID >> trackers; sh worker 3<&0 & wait' 2> err &
+  timeout 60 "$PROGRAM" input -j8 -r 'echo $PPID >> trackers; exec 3<&0; sh worker & wait' \
+    2> err &
   exec 4> input
   seq 8 >&4
   for child in $(seq 8); do eventually test -s "pid.$child"; done
@@ -82,6 +83,15 @@ with_a_bystander() {
   kill "$(cat bystander)"
 }
 
+# The tracker may be killed before it has said that the command started, so this tries many times.
+at_the_start() {
+  cd "$(mktemp -d -p .)"
+  for _ in $(seq 100); do
+    echo a | check 1 '' 'summarizer 1' -r 'setsid sleep 20 & echo $! > pid; kill -9 $PPID; wait'
+    has_ended pid || fail "at the start, a process outlived the run: $(cat err)"
+  done
+}
+
 for role in summarizer combiner; do
   for moment in running with_its_shell after_its_shell after_a_failure after_a_signal; do
     side_by_side orphaned "$role" 'sleep 0.2; touch cleaned; exit 0' env "$moment"
@@ -90,6 +100,7 @@ for role in summarizer combiner; do
   done
 done
 
+side_by_side at_the_start
 side_by_side all_at_once
 side_by_side with_a_bystander
 wait_for_cases

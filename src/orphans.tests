@@ -1,0 +1,28 @@
+import exec { FakeExec, Orphan, Scripts }
+
+with Exec, Scripts = FakeExec.new()
+
+fn running() -> List<Int> { Exec.orphans.filter(it => it.is_running).map(it => it.pid) }
+
+test "tasks that stop orphans together all wait for the last, and spare the bystanders" {
+  Exec.orphans.push(Orphan { pid: 10, is_running: true })
+  Orphans.adopt()
+  Exec.orphans.push(Orphan { pid: 11, is_running: true })
+  Exec.orphans.push(Orphan { pid: 12, is_running: true, ignores_signals: true })
+  Orphans.adopt()
+  began = Clock.monotonic()
+  tasks.each_index(3, _ => {
+    stop(2s)
+    expect running() == [10] and 2s <= Clock.monotonic() - began < 3s
+  })
+
+  expect Exec.orphans.map(it => it.killed_by) == [none, 15, 9]
+}
+
+test "a listing that fails isn't taken for an empty one" {
+  Orphans.adopt()
+  Exec.orphans.push(Orphan { pid: 11, is_running: true })
+  Exec.adopted.answer_next(:failed(:too_many))
+  stop(2s)
+  expect running().is_empty()
+}
