@@ -1,7 +1,7 @@
 # Notes
 
 ## Open questions about the spec
-None.
+1. Should files in /sys be checked for changes? The ticket lets off pipes, devices and /proc. The system makes up the times in /sys too, so they're left unchecked as well.
 
 ## Rules that must always hold
 1. Each of my records goes to exactly one summarizer, unchanged.
@@ -35,7 +35,7 @@ Rules 1 to 7 also hold with headers, and with keys of several columns. Rules 1 t
 - If the process that tracks a command is killed, so is the command's shell. Each of its other processes gets SIGTERM once its parent has ended, and all get SIGKILL two seconds after the first. If one is still there after five more, the run says so and exits. Children that this program had from the start are spared. But a daemon that one of those leaves during the run can't be told from a command's, and is stopped too if a command ends by SIGKILL or can't be started.
 - A command fails the run if a process of its own outlasts its shell by a second, and that process is then stopped in the same way. It also fails the run if it reads from the terminal. What it writes to standard error is passed through.
 - Commands get only the standard three descriptors, so `3> log` doesn't reach them. They aren't cut off from the terminal, so under `stty tostop` a warning on standard error fails the run.
-- A change to a file is noticed when it's next read, so one that comes before its turn is reported only then. A named file that's gone by its turn fails the run as missing, and one that was replaced is judged by its size and time. Files in /sys are left unchecked, like those in /proc.
+- A change to a file is noticed when it's next read, so one that comes before its turn is reported only then. A named file that's gone by its turn fails the run as missing, and one that was replaced is judged by its size and time.
 - A folder, or a file that can't be opened, is refused before any command starts. A pipe or a device isn't opened until its turn.
 - A file that's refused for its carriage returns may also seem to have an unclosed quote, and the message is then about the carriage returns.
 - A message about a file's header, quotes or carriage returns names the file if there are several, and otherwise calls it "the input".

@@ -54,7 +54,7 @@ Mixed line endings aren't noticed. If an input has even one line feed outside qu
 
 ## Files that change
 
-If a regular file's size or modification time changes between the start of the run and the end of its reading, the run exits with 2, and says which file has changed. That includes a file on standard input, and one that only grows, so pipe a live log through `cat`. A file that's removed or renamed over once its reading has begun is still read whole, in its old form. Pipes, devices and files in /proc aren't checked.
+If a regular file's size or modification time changes between the start of the run and the end of its reading, the run exits with 2, and says which file has changed. That includes a file on standard input, and one that only grows, so pipe a live log through `cat`. A file that's removed or renamed over once its reading has begun is still read whole, in its old form. Pipes, devices and files in /proc and /sys aren't checked.
 
 A change that keeps both the size and the time isn't noticed, and can give wrong totals. That's so if the time is put back, as by `touch -r`, or if the change comes within one tick of the disk's clock after the last.
 
