@@ -4,9 +4,10 @@
 set -eu
 . "$(dirname "$0")/helpers.sh"
 
+# The command's input comes only once its start has been seen.
 yes acme,1 | head -1000000 > big.csv
 check 1 '' 'summarizer 1 was killed by signal 9' \
-  big.csv --csv -r 'sleep 10 & echo $! > pid; kill -9 $PPID; wait'
+  big.csv --csv -r 'read -r _; sleep 10 & echo $! > pid; kill -9 $PPID; wait'
 has_ended pid || fail "sleep outlived the run"
 
 # Takes the command that's to be running, what its worker does at SIGTERM, what starts the worker,
