@@ -16,6 +16,8 @@ pub shared port Orphans = State { adopt, strays, begin_stopping, end_stopping, i
 
 default Orphans = State {}
 
+pub data Strays { running: List<Int>, ended: List<Int> }
+
 type State {
   // The children that this program had before any command, as from bash's `2> >(tee log)`.
   // `exec.stop_adopted` won't do, since it would stop them too.
@@ -33,16 +35,17 @@ fn State.adopt(edit self) fails system.FsError {
   }
 }
 
-// The commands' processes that are running with no parent of their own, or none if it's unknown.
-fn State.strays(self) -> List<Int>? {
+// The commands' processes that have come to this program, or none if they can't be listed.
+fn State.strays(self) -> Strays? {
   bystanders = @bystanders else panic("orphans are adopted before a command starts")
-  :ok(ended) = Exec.unreaped() else return none
-  :ok(running) = Exec.adopted() else return none
-  pids = running.filter(pid => not bystanders.has(pid))
-  if not pids.is_empty() { return pids }
 
-  // One that ended during the listing may have left others that aren't in it.
-  if Exec.unreaped() is :ok(ended_now) and ended_now.size == ended.size { pids } else { none }
+  // In this order, one that ends meanwhile is in one list or the other.
+  :ok(running) = Exec.adopted() else return none
+  :ok(ended) = Exec.unreaped() else return none
+  Strays {
+    running: running.filter(pid => not bystanders.has(pid)),
+    ended: ended.filter(pid => not bystanders.has(pid)),
+  }
 }
 
 // Returns false if another task has begun already.
@@ -80,15 +83,20 @@ fn signal_until_gone(grace: Duration) -> Bool {
   // Sleeping first lets tasks that failed together share one look, which is slow with many
   // children.
   while tasks.sleep(look_every) is :woke {
-    pids = Orphans.strays() else continue
-    if pids.is_empty() { return true }
-    for pid in pids {
+    strays = Orphans.strays() else continue
+    if strays.running.is_empty() and strays.ended.is_empty() { return true }
+    for pid in strays.running {
       if Clock.monotonic() >= kill_at {
         _ = Exec.signal_adopted(pid, :kill)
       } else if warned.add(pid) {
         _ = Exec.signal_adopted(pid, :term)
         _ = Exec.signal_adopted(pid, :cont)
       }
+    }
+
+    // Until it's been waited for, `ps` still lists one that has ended.
+    for pid in strays.ended {
+      if Exec.take_adopted(pid) is :ok(child) { _ = Exec.wait(child) }
     }
   }
 

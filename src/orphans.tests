@@ -16,7 +16,9 @@ test "tasks that stop orphans together all wait for the last, and spare the byst
     expect running() == [10] and 2s <= Clock.monotonic() - began < 3s
   })
 
-  expect Exec.orphans.map(it => it.killed_by) == [none, 15, 9]
+  expect Exec.orphans.map(it => it.pid) == [10]
+  expect Exec.signal_adopted.calls.map(call => (call.args.pid, call.args.kind))
+    == [(11, :term), (11, :cont), (12, :term), (12, :cont), (12, :kill)]
 }
 
 test "a listing that fails isn't taken for an empty one" {

@@ -9,6 +9,7 @@ yes acme,1 | head -1000000 > big.csv
 check 1 '' 'summarizer 1 was killed by signal 9' \
   big.csv --csv -r 'read -r _; sleep 10 & echo $! > pid; kill -9 $PPID; wait'
 has_ended pid || fail "sleep outlived the run"
+[ ! -e "/proc/$(cat pid)" ] || fail "sleep was left for another process to reap"
 
 # Takes the command that's to be running, what its worker does at SIGTERM, what starts the worker,
 # and the moment at which the worker kills the tracker. It works in a new folder.
