@@ -107,7 +107,7 @@ It exits with 1 if one of your commands fails or prints the wrong keys or header
 
 Both are run by `sh -c`, and must read all of their input and exit with 0. A pipeline's exit code is that of its last stage, so an earlier stage can fail unnoticed and leave the totals too low. To catch that, run it by `bash -o pipefail -c '...'`.
 
-- **The summarizer** reads records, and prints exactly one line for each key that it got, with the key spelled as it was. `$SAMEKEY_CHILD` is its number, from 1. The copies mustn't wait for each other, as for a lock, since one that stops reading holds up the input of all.
+- **The summarizer** reads records, and prints exactly one line for each key that it got, with the key spelled as it was. So a filter, such as "only totals over 100", has to come after samekey. `$SAMEKEY_CHILD` is its number, from 1. The copies mustn't wait for each other, as for a lock, since one that stops reading holds up the input of all.
 - **The combiner** runs once, at the end, if any key was split. It reads the summarizers' lines for those keys, with each key's lines together, and prints exactly one line for each key, laid out the same way. A split key's records are dealt out in no useful order, so sums, counts and maximums combine, but "the latest" needs a timestamp, and a mean needs its sum and count.
 
 Each command runs under a **tracker**, a child process that `ps` shows as `stet-exec`. If samekey is killed, the trackers stop the commands, and if a tracker is killed, samekey stops that command and exits with 1. But SIGKILL to samekey and its children at once, or to samekey before it has finished that job, leaves nobody to do it, and the commands' processes may run on.
@@ -122,19 +122,19 @@ The numbers are those of the rules in NOTES.md. A *child* is one running copy of
 
 Proved, for every input:
 
-- **Reading (1, 10).** A file is cut into whole records, and no byte is lost, repeated or moved, except that a byte-order mark is dropped and a missing last line feed is added.
-- **Several files (10).** The files are read one after another, in the order of their list, and the run succeeds only if each was read from its start to its end.
-- **Files that change (12).** If a file's size and time were taken at the start, then after every read of it the system is asked for them again, and the run fails unless they're the same. Which files they're taken for, and that it's the right file that is asked about, are only tested.
-- **Each file's header (8, 11).** With `--header` or `--skip-header`, a later file's header is accepted just if it has the same names as the first, in the same order. One that's refused fails the run.
-- **Keys (2, 9).** A record's key is its chosen fields, each without a final carriage return or CSV quotes, and depends on nothing else. Two keys are the same just if they match field by field.
-- **Names (8, 9).** A header's names are read as a key's fields are. A chosen name stands for the one column that has it, and is refused just if there's none or more than one.
-- **One child for each record (1, 2, 8).** If the run has headers, each file's first record is set aside. Every other record joins the end of exactly one child's queue, unchanged. It can leave that queue only once, and only for that child.
-- **Splitting (2, 3).** Without a combiner, all of a key's records are queued for the same child. With one, a key is split only once it's hot, and some other child has had fewer records.
-- **Your commands' headers (8).** With `--header`, a command's first line is taken as its header, and never as a result or a subtotal. The run fails if a command prints none, or if two differ in their names or their order. The header chosen for each summarizer is the input's first, unchanged, and the one for the combiner is summarizer 1's.
-- **Your commands' other lines (4, 5).** A line is accepted just if it's that command's first for its key, and the key is that command's to answer for. A child answers for the keys that it got records of, and the combiner for those that were split.
-- **Combining (4).** The subtotals gathered for the combiner are, for each split key, one line from every child that got some of its records, and nothing else. Each key's lines are together. If one is missing, the combiner isn't started.
-- **Results (4, 5).** Each key's one result is the combiner's line if the key was split, and otherwise its one child's. Without `--out`, no result is printed until every key has one, all the input has been read, and every command that ran has exited with 0.
-- **Stopping (7).** The system is told to stop any command that hasn't been seen to exit with 0, along with the processes that it started. If it ends by SIGKILL, as when its tracker is killed, samekey goes on to stop what's left. Finding and signaling those is only tested.
+- **Reading (1, 9).** A file is cut into whole records, and no byte is lost, repeated or moved, except that a byte-order mark is dropped and a missing last line feed is added.
+- **Several files (9).** The files are read one after another, in the order of their list, and the run succeeds only if each was read from its start to its end.
+- **Files that change (9).** If a file's size and time were taken at the start, then after every read of it the system is asked for them again, and the run fails unless they're the same. Which files they're taken for, and that it's the right file that is asked about, are only tested.
+- **Each file's header (7).** With `--header` or `--skip-header`, a later file's header is accepted just if it has the same names as the first, in the same order. One that's refused fails the run.
+- **Keys (2, 8).** A record's key is its chosen fields, each without a final carriage return or CSV quotes, and depends on nothing else. Two keys are the same just if they match field by field.
+- **Names (7, 8).** A header's names are read as a key's fields are. A chosen name stands for the one column that has it, and is refused just if there's none or more than one.
+- **One child for each record (1, 2, 7).** If the run has headers, each file's first record is set aside. Every other record joins the end of exactly one child's queue, unchanged. It can leave that queue only once, and only for that child.
+- **Splitting (2).** Without a combiner, all of a key's records are queued for the same child. With one, a key is split only once it's hot, and some other child has had fewer records.
+- **Your commands' headers (7).** With `--header`, a command's first line is taken as its header, and never as a result or a subtotal. The run fails if a command prints none, or if two differ in their names or their order. The header chosen for each summarizer is the input's first, unchanged, and the one for the combiner is summarizer 1's.
+- **Your commands' other lines (3, 4).** A line is accepted just if it's that command's first for its key, and the key is that command's to answer for. A child answers for the keys that it got records of, and the combiner for those that were split.
+- **Combining (3).** The subtotals gathered for the combiner are, for each split key, one line from every child that got some of its records, and nothing else. Each key's lines are together. If one is missing, the combiner isn't started.
+- **Results (3, 4).** Each key's one result is the combiner's line if the key was split, and otherwise its one child's. Without `--out`, no result is printed until every key has one, all the input has been read, and every command that ran has exited with 0.
+- **Stopping (6).** The system is told to stop any command that hasn't been seen to exit with 0, along with the processes that it started. If it ends by SIGKILL, as when its tracker is killed, samekey goes on to stop what's left. Finding and signaling those is only tested.
 
 The proofs about reading suppose that each file is finished, and doesn't change unnoticed. A pipe whose writer fails looks finished, and so does a file whose writer pauses for the whole of its reading. Either can give wrong totals with exit code 0.
 
@@ -144,8 +144,8 @@ The proofs stop at the options, the pipes, the output and the exit code. These a
 - **With fixed examples:** the report, the messages and the exit codes.
 - **Against another CSV writer:** where a CSV quote opens and closes. The proofs above take that rule from the code, so they wouldn't show a mistake in it. CSV with no quotes is proved to be cut at every line feed and delimiter.
 - **With real files:** that `--out` is refused if it's any of the inputs, whether that's named, linked or redirected; that a missing file is refused before any command starts; that a named file that's removed before its turn fails the run; that a change of size or time fails it, before the file's turn or during it, whether the file is named or redirected, and that a later change, a removal or a rename doesn't; that pipes can be filled in turn; and that 3,653 files can be read under a limit of 1,024 open files.
-- **With real processes (6):** that nothing jams when a summarizer or the combiner prints more than a pipe holds, before, while or after it reads, or when a header is that long.
-- **With real processes (7):** that no command outlives the run, after a failure, a child that can't be started, a read of the terminal, or SIGHUP, SIGINT, SIGQUIT, SIGTERM, SIGXCPU or SIGKILL while either kind of command runs. The same goes for a process that outlasts its shell, and for a command whose tracker is killed at any stage.
+- **With real processes (5):** that nothing jams when a summarizer or the combiner prints more than a pipe holds, before, while or after it reads, or when a header is that long.
+- **With real processes (6):** that no command outlives the run, after a failure, a child that can't be started, a read of the terminal, or SIGHUP, SIGINT, SIGQUIT, SIGTERM, SIGXCPU or SIGKILL while either kind of command runs. The same goes for a process that outlasts its shell, and for a command whose tracker is killed at any stage.
 
 Checked on every run: that your commands exit with 0, leave no input in their pipe and leave no process running. Nothing can check that their arithmetic is right.
 
