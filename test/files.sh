@@ -62,9 +62,20 @@ check 2 '' bare.csv first.csv bare.csv --csv --skip-header -r "$total"
 check 0 'acme,300\nbo,5\n' '3 records, 2 keys' \
   first.csv empty.csv quiet.csv quoted.csv --csv --skip-header -j 2 -r "$total"
 
+# A chosen name that it lacks is reported ahead of its difference.
+printf 'customer,amount\nacme,1\n' > named.csv
+printf 'who,amount\nbo,2\n' > renamed.csv
+check 2 '' 'no column named "customer"' named.csv renamed.csv --csv --skip-header -k customer -r cat
+
+# A quote can't be closed by the next file.
+printf 'acme,"1\n' > opens.csv
+printf 'bo,2"\n' > closes.csv
+check 2 '' '"opens.csv" has a quote' opens.csv closes.csv --csv -r cat
+
 # A file whose lines end in a carriage return alone is refused, ahead of any complaint about its
-# header. Other carriage returns are passed on.
+# header or its quotes. Other carriage returns are passed on.
 printf 'acme,1000\rbo,2000\racme,5\r' | check 2 '' 'carriage return' --csv -r "$total"
+printf 'ann,1\r"bo,",2\r' | check 2 '' 'carriage return' --csv -r cat
 printf 'customer,amount,note\racme,1000,"two\nlines"\rbo,2000,none' > mac.csv
 check 2 '' 'the input has a carriage return' mac.csv --csv --header -k note -r cat
 check 2 '' '"mac.csv" has a carriage return' first.csv mac.csv --csv --skip-header -r cat

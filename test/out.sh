@@ -52,3 +52,9 @@ samekey -o /dev/null < /dev/null
 # Standard input isn't an input if only files are named.
 samekey original original -o other < other
 test "$(paste -sd ' ' other)" = 'name ann'
+
+# A run that fails leaves --out as it was.
+printf 'acme,1\nbo,2\n' > sales.csv
+echo old,9 > totals.csv
+check 1 '' 'no result for the key "bo"' sales.csv --csv -j 2 -o totals.csv -r 'sed /^bo,/d'
+check 0 'old,9\n' '1 record' totals.csv --csv -r cat

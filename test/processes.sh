@@ -22,6 +22,9 @@ refused 'summarizer 1 was killed by signal 9' large -j1 -r 'kill -9 $$'
 refused 'before it had read all of its input' small -j1 -r 'sleep 0.2; echo a; echo b'
 refused 'before it had read all of its input' large -j1 -r 'head -n 1'
 
+# Its output ends inside quotes.
+echo acme,1 | refused 'printed a quote' --csv -j 1 -r "cat; echo '\"'"
+
 # One that prints forever is stopped, and doesn't fill the memory.
 refused 'a second result for the key "a"' small -j1 -r 'yes a'
 

@@ -1,6 +1,7 @@
 #!/bin/sh
 # Runs the built program, $PROGRAM, with real commands, and compares it with one copy of each.
 set -eu
+. "$(dirname "$0")/helpers.sh"
 
 total='awk -F, -v OFS=, "{ sum[\$1] += \$2 } END { for (key in sum) print key, sum[key] }"'
 awk 'BEGIN { for (i = 0; i < 200000; i++) print "c" (i * i) % 997 "," i % 100 }' > sales
@@ -36,6 +37,20 @@ sort got.* | cmp all -
 test "$(cut -d, -f1 subtotals | paste -sd " ")" = "big big big big"
 test "$(grep -c ' 25.0% ' report)" = 4
 grep -qF 'split key "big": 100,000 records (50.0%) over 4 children' report
+
+# Without one, a hot key stays on its child, in order, and the report names it.
+cat > trail.awk <<'END'
+BEGIN { FS = OFS = "\t" }
+{ seen[$1] = seen[$1] $2 }
+END { for (key in seen) print key, seen[key], "child" ENVIRON["SAMEKEY_CHILD"] }
+END
+printf 'acme\ta\nacme\tb\nbo\tc\nacme\td\nacme\te\nacme\tf\n' |
+  check 0 'acme\tabdef\tchild1\nbo\tc\tchild2\n' 'hot key "acme": 5 records' \
+    -j 2 --hot-after 2 -r 'awk -f trail.awk'
+
+# A carriage return inside quotes makes another key. No key is split, so the combiner isn't run.
+printf '"ann\r",1\r\nann,2\r\n' | check 0 '"ann\r",child1\nann,child2\n' '2 records, 2 keys' \
+  --csv -j 3 -r 'sed "s/,.*/,child$SAMEKEY_CHILD/"' -c 'exit 9'
 
 # Results can have another layout than records.
 printf '1\tann\n2\tbob\n3\tann\n' |
