@@ -1,6 +1,9 @@
 // Cuts a stream of bytes into records, and finds each record's key. The input and the output of
 // the user's commands are both read this way.
 import ./keys
+import ./quoting {
+  Place, add_unquoted, csv_field, csv_fields, next_place, split_csv, symbol_of, unquoted,
+}
 
 // A field's number, counting from 1.
 pub type Field = Int where it >= 1
@@ -161,128 +164,6 @@ fn blanks_field(record: [u8], wanted: Field) -> [u8] {
   }
 }
 
-// Where a reader is in a line of CSV. A quote is special only if its field begins with one.
-type Place = field_start | bare | in_quotes | after_quote
-type Symbol = quote | delimiter | other
-
-table next_place(place: Place, symbol: Symbol) -> Place {
-  :in_quotes                   | :quote     => :after_quote
-  :in_quotes                   | _          => :in_quotes
-  :field_start or :after_quote | :quote     => :in_quotes
-  _                            | :delimiter => :field_start
-  _                            | _          => :bare
-}
-
-fn symbol_of(byte: u8, delimiter: u8) -> Symbol {
-  if byte == '"' { :quote } else if byte == delimiter { :delimiter } else { :other }
-}
-
-// The fields as they're written, with their quotes.
-spec fn csv_fields(record: [u8], delimiter: u8) -> List<List<u8>> {
-  claim result.size > 0 and every field in result { field.size <= record.size }
-
-  byte = record.last() else return [[]]
-  earlier = record[..record.size - 1]
-  fields = csv_fields(earlier, delimiter)
-  place = place_after(:csv(delimiter), :field_start, earlier)
-  if byte == delimiter and byte != '"' and place is not :in_quotes { return fields + [[]] }
-  fields.with_item_at(fields.size - 1, fields[fields.size - 1] + [byte])
-}
-
-// A field's own quotes aren't part of it, and two quotes inside them stand for one.
-spec fn unquoted(field: [u8], delimiter: u8) -> [u8] {
-  claim result.size <= field.size
-
-  byte = field.last() else return []
-  earlier = field[..field.size - 1]
-  place = place_after(:csv(delimiter), :field_start, earlier)
-  if byte == '"' and place is :field_start | :in_quotes { return unquoted(earlier, delimiter) }
-  unquoted(earlier, delimiter) + [byte]
-}
-
-// The code and its claims both use `next_place`, so this says something of it that they don't:
-// with no quotes in it, CSV is cut at every line feed and every delimiter.
-pub proof fn unquoted_csv_is_plain(bytes: [u8], delimiter: u8) {
-  require not bytes.has('"')
-  claim is_one_record(:csv(delimiter), bytes) == not bytes.has('\n')
-  claim csv_fields(bytes, delimiter).size == bytes.count_of(delimiter) + 1
-  claim csv_fields(bytes, delimiter).join([delimiter]) == bytes
-  claim unquoted(bytes, delimiter) == bytes
-
-  if bytes.size > 0 {
-    unquoted_csv_is_plain(bytes[..bytes.size - 1], delimiter)
-    count_of_last(bytes, delimiter)
-    prove place_after(:csv(delimiter), :field_start, bytes[..bytes.size - 1]) is not :in_quotes
-  }
-}
-
-proof fn ended_fields_stay(record: [u8], delimiter: u8, size: Int, index: Int) {
-  require 0 <= size <= record.size
-
-  spec fields = csv_fields(record[..size], delimiter)
-  claim csv_fields(record, delimiter).size >= fields.size
-  claim if 0 <= index < fields.size - 1 { csv_fields(record, delimiter)[index] == fields[index] }
-}
-
-fn csv_field(record: [u8], delimiter: u8, wanted: Field) -> [u8] {
-  claim result == (csv_fields(record, delimiter).get(wanted - 1) else [])
-
-  var place = Place.field_start, field = 1, start = 0
-  for at, byte in record {
-    spec fields = csv_fields(record[..at], delimiter)
-
-    invariant place == place_after(:csv(delimiter), :field_start, record[..at])
-    invariant field == fields.size and field <= wanted
-    invariant 0 <= start <= at and fields[field - 1] == record[start..at]
-
-    proof ended_fields_stay(record, delimiter, at + 1, wanted - 1)
-    place = next_place(place, symbol_of(byte, delimiter))
-    if place is :field_start {
-      if field == wanted { return record[start..at] }
-      field += 1
-      start = at + 1
-    }
-  }
-
-  if field == wanted { record[start..] } else { [] }
-}
-
-fn split_csv(record: [u8], delimiter: u8) -> List<[u8]> {
-  claim result == csv_fields(record, delimiter)
-
-  var fields = List<[u8]>(), place = Place.field_start, start = 0
-  for at, byte in record {
-    invariant place == place_after(:csv(delimiter), :field_start, record[..at])
-
-    place = next_place(place, symbol_of(byte, delimiter))
-    if place is :field_start {
-      fields.push(record[start..at])
-      start = at + 1
-    }
-  }
-
-  fields.push(record[start..])
-  fields
-}
-
-// Adds the field without its quotes, so that "ann" and ann are one key.
-fn add_unquoted(field: [u8], delimiter: u8, edit key: List<u8>) {
-  claim key == old key + unquoted(field, delimiter)
-
-  if not field.has('"') {
-    key.extend(field)
-    return
-  }
-
-  var place = Place.field_start
-  for at, byte in field {
-    invariant place == place_after(:csv(delimiter), :field_start, field[..at])
-
-    if byte != '"' or place is :bare | :after_quote { key.push(byte) }
-    place = next_place(place, symbol_of(byte, delimiter))
-  }
-}
-
 pub data UnclosedQuote {}
 
 // The records one after another, each followed by a line feed.
@@ -290,9 +171,7 @@ pub spec fn joined(records: [[u8]]) -> [u8] { records.flat_map(record => record 
 
 // Where a reader is after these bytes. Only CSV has quotes to keep track of.
 spec fn place_after(format: Format, start: Place, bytes: [u8]) -> Place {
-  :csv(delimiter) = format else return start
-  last = bytes.last() else return start
-  next_place(place_after(format, start, bytes[..bytes.size - 1]), symbol_of(last, delimiter))
+  if format is :csv(delimiter) { quoting.place_after(delimiter, start, bytes) } else { start }
 }
 
 // Whether every line feed in these bytes is inside quotes.
@@ -306,6 +185,15 @@ spec fn has_no_end(format: Format, start: Place, bytes: [u8]) -> Bool {
 pub spec fn is_one_record(format: Format, bytes: [u8]) -> Bool {
   has_no_end(format, :field_start, bytes)
     and place_after(format, :field_start, bytes) is not :in_quotes
+}
+
+// The code and its claims both use `next_place`, so this says something of it that they don't:
+// with no quotes in it, CSV is cut at every line feed.
+pub proof fn unquoted_csv_is_lines(bytes: [u8], delimiter: u8) {
+  require not bytes.has('"')
+  claim is_one_record(:csv(delimiter), bytes) == not bytes.has('\n')
+
+  if bytes.size > 0 { unquoted_csv_is_lines(bytes[..bytes.size - 1], delimiter) }
 }
 
 proof fn reads_on(format: Format, start: Place, first: [u8], second: [u8]) {
