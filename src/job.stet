@@ -8,9 +8,10 @@ import ./dealer { Dealer, is_dealt }
 import ./headers { BadHeader, Header, Headers }
 import ./inputs { Input, Source }
 import ./ledger { Ledger, Mistake, Role }
-import ./records { Format, Layout, Splitter, UnclosedQuote, is_one_record, joined }
+import ./records { Format, Layout }
 import ./router { ChildCount, Policy, RecordCount, Route, Router }
 import ./shell
+import ./splitter { Splitter, UnclosedQuote, is_one_record, joined }
 
 // Reading stops while a child has this much waiting for it, so the input is never held whole.
 const max_batch_bytes = 256 << 10

@@ -1,6 +1,6 @@
 // Holds what the user's commands printed, and checks that it comes to one result for each key.
-import ./records { joined }
 import ./router { Route, Router }
+import ./splitter { joined }
 
 // One of the user's running commands.
 pub type Role = summarizer(Size) | combiner
