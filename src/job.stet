@@ -462,7 +462,7 @@ fn deal_input(edit input: Source, format: Format) {
 
   Job.start_file()
   skip_byte_order_mark(edit input)
-  var splitter = Splitter.new(format), has_ended_record = false
+  var splitter = Splitter.new(format)
   while input.fill(1) > 0 {
     invariant input.reader.name == old input.reader.name and splitter.format == format
     invariant every contents: List<u8> {
@@ -472,9 +472,7 @@ fn deal_input(edit input: Source, format: Format) {
       }
     }
 
-    cut = splitter.add(input.reader.buffered())
-    if not cut.is_empty() { has_ended_record = true }
-    deal_all(cut.records())
+    deal_all(splitter.add(input.reader.buffered()).records())
     input.skip(input.reader.buffered().size)
     batch_filled.wake_all()
 
@@ -484,7 +482,7 @@ fn deal_input(edit input: Source, format: Format) {
     }
   }
 
-  if not has_ended_record and splitter.has_inner_return() { fail CarriageReturns {} }
+  if splitter.has_return_endings() { fail CarriageReturns {} }
   if splitter.finish() is some(record) { Job.deal(record) }
 }
 

@@ -46,8 +46,6 @@ proof fn reads_on(format: Format, start: Place, first: [u8], second: [u8]) {
 // may have begun in an earlier chunk.
 pub type Cut { first: List<u8>? = none, others: List<[u8]> = [] }
 
-pub fn Cut.is_empty(self) -> Bool { @first is none }
-
 pub fn Cut.records(self) -> List<[u8]> {
   claim result == @listed()
 
@@ -66,6 +64,7 @@ pub type Splitter {
   pub readonly format: Format,
   pub readonly unfinished: List<u8> = [],
   place: Place = :field_start,
+  has_cut_record: Bool = false,
 }
   claim @place == place_after(@format, :field_start, @unfinished)
   claim has_no_end(@format, :field_start, @unfinished)
@@ -87,6 +86,7 @@ pub fn Splitter.add(edit self, chunk: [u8]) -> Cut {
   proof reads_on(@format, :field_start, @unfinished, chunk[..first_end])
   @unfinished.extend(chunk[..first_end])
   first = replace(edit @unfinished, [])
+  @has_cut_record = true
 
   var others = List<[u8]>(), rest = chunk[first_end + 1..]
   while find_end(@format, rest, edit @place) is some(end) {
@@ -127,9 +127,11 @@ fn find_end(format: Format, bytes: [u8], edit place: Place) -> Int? {
   none
 }
 
-// Whether the unfinished record has no final line feed, and has a carriage return that's outside
-// quotes and isn't its last byte.
-pub fn Splitter.has_inner_return(self) -> Bool {
+// Whether the stream's lines seem to end in a carriage return alone, once all of it has been added.
+// That's so if it's a single record with no final line feed, and has a carriage return that's
+// outside quotes and isn't its last byte.
+pub fn Splitter.has_return_endings(self) -> Bool {
+  if @has_cut_record { return false }
   last = @unfinished.last() else return false
   if last == '\n' { return false }
   var place = Place.field_start

@@ -50,3 +50,17 @@ test "CSV from another writer gives back its rows, and any of their cells as the
   found = split(writer.take_text(), size, :csv(',')).map(record => record.utf8_lossy())
   expect found.map(record => (key(record, 1, :csv(',')), key(record, 2, :csv(',')))) == cells
 }
+
+fn has_return_endings(input: Str) -> Bool {
+  var splitter = Splitter.new(:csv(','))
+  for chunk in input.bytes.chunks(each(1, 99)) { _ = splitter.add(chunk) }
+  splitter.has_return_endings()
+}
+
+test has_return_endings {
+  "a\rb"       => true
+  "\"a\n\"\rb" => true
+  "a\r"        => false
+  "\"a\rb\""   => false
+  "a\nb\rc"    => false
+}
