@@ -5,37 +5,63 @@ import io
 import system { FileTime, Stat }
 import unix
 
-// The system makes up the files in these folders, and their times, as they're looked at.
+// The system makes up the files in these folders, and may give one a new time at each opening.
 const made_up_folders: List<Text> = ["/proc/", "/sys/"]
 
 // A file has changed if this has.
 pub data Stamp { size: Int, modified: FileTime }
 
-// `file` is none for standard input. `stamp` is what a regular file had at the start of the run.
-pub data Input { file: cli.File?, stamp: Stamp? }
+// Standard input stands for `-`, and for an empty list of files.
+pub type Origin = standard_input | named(cli.File)
+
+// `stamp` is what a regular file had at the start of the run. Without one, no change is looked for.
+pub data Input { origin: Origin, stamp: Stamp? }
 
 // An input whose turn has come.
-pub type Source { pub readonly reader: io.Reader, file: io.File?, pub readonly stamp: Stamp? }
+pub type Source { pub readonly reader: io.Reader, handle: Handle, pub readonly stamp: Stamp? }
   claim every method { @stamp == old @stamp }
+
+// What a Source reads from. A named file is kept open, since its name may become another's.
+type Handle = standard_input | opened(io.File)
 
 pub data OutIsInput {}
 
 // Refuses a file that the results would replace, that's missing, or that plainly can't be read.
-pub fn check(files: [cli.File?], out: cli.File?) -> List<Input> {
+pub fn check(origins: [Origin], out: cli.File?) -> List<Input> {
   claim if succeeds {
-    result.size == files.size
-      and every at in 0..files.size { identical(result[at].file, files[at]) }
+    result.size == origins.size
+      and every at in 0..origins.size { identical(result[at].origin, origins[at]) }
   }
 
-  if out is some(saved) and files.any(file => is_input(saved.path(), file?.path())) {
+  if out is some(saved) and origins.any(origin => origin.is_same_file(saved.path())) {
     fail OutIsInput {}
   }
 
-  files.map(file => Input {
-    file,
-    stamp: if file is some(named) { first_stamp(named.path()) } else { stdin_stamp() },
-  })
+  origins.map(origin => Input { origin, stamp: origin.first_stamp() })
 }
+
+fn Origin.is_same_file(self, other: Path) -> Bool {
+  match self {
+    :standard_input => is_redirected_from(other)
+    :named(file) => io.is_same_file(file.path(), other)
+  }
+}
+
+fn Origin.first_stamp(self) -> Stamp? {
+  match self {
+    :standard_input => redirected_stamp()
+    :named(file) => named_stamp(file.path())
+  }
+}
+
+fn Handle.stamp(self) -> Stamp? {
+  match self {
+    :standard_input => redirected_stamp()
+    :opened(file) => stamp_of(file.stat())
+  }
+}
+
+fn stamp_of(stat: Stat) -> Stamp { Stamp { size: stat.size, modified: stat.modified } }
 
 // The regular file that standard input is redirected from, even if it has lost its name.
 // `io.open_stdin` won't do, since it doesn't see a file that's been read from, or can be written.
@@ -44,17 +70,16 @@ fn redirected_file() -> Stat? {
   if stat.kind is :file { stat } else { none }
 }
 
-fn is_input(out: Path, file: Path?) -> Bool {
-  if file is some(path) { return io.is_same_file(path, out) }
+fn is_redirected_from(path: Path) -> Bool {
   redirected = redirected_file() else return false
-  io.stat(out) is some(existing) and existing.is_same_file(redirected)
+  io.stat(path) is some(existing) and existing.is_same_file(redirected)
 }
 
-fn stamp_of(stat: Stat) -> Stamp { Stamp { size: stat.size, modified: stat.modified } }
+// This needn't ask `is_made_up`. Such a file keeps its time for as long as it's open, and unlike a
+// named one, standard input stays open from its first stamp to its last.
+fn redirected_stamp() -> Stamp? { stamp_of(try redirected_file()) }
 
-fn stdin_stamp() -> Stamp? { stamp_of(try redirected_file()) }
-
-fn first_stamp(path: Path) -> Stamp? {
+fn named_stamp(path: Path) -> Stamp? {
   match io.stat(path)?.kind {
     // Opening it shows whether it can be read, or why it isn't there.
     some(:file) | none => {
@@ -77,15 +102,19 @@ pub spec fn Input.is_at_start(self, source: Source) -> Bool {
   source.reader.position() == 0
     and source.reader.end == system.no_limit
     and source.stamp == @stamp
-    and if @file is some(named) { source.reader.name == named.path().display() }
+    and if @origin is :named(file) { source.reader.name == file.path().display() }
 }
 
 pub fn Input.open(self) -> Source {
   claim if succeeds { @is_at_start(result) }
 
-  named = @file else return Source { reader: io.stdin(), file: none, stamp: @stamp }
-  file = io.open(named.path())
-  Source { reader: file.reader(), file, stamp: @stamp }
+  match @origin {
+    :standard_input => Source { reader: io.stdin(), handle: :standard_input, stamp: @stamp }
+    :named(named) => {
+      file = io.open(named.path())
+      Source { reader: file.reader(), handle: :opened(file), stamp: @stamp }
+    }
+  }
 }
 
 spec fn Stamp.is_of(self, stat: Stat) -> Bool { stat.size == @size and stat.modified == @modified }
@@ -116,9 +145,7 @@ pub fn Source.skip(edit self, size: Int) {
   @reader.skip(size)
 }
 
-// This asks the open file, since its name may be another's by now.
 fn Source.check_unchanged(self) {
   at_start = @stamp else return
-  now = if @file is some(file) { stamp_of(file.stat()) } else { stdin_stamp() }
-  if now != at_start { fail io.Error { path: @reader.name, reason: :changed } }
+  if @handle.stamp() != at_start { fail io.Error { path: @reader.name, reason: :changed } }
 }

@@ -7,7 +7,7 @@ import tasks
 import unix
 import ./columns { Choice, Column, Columns, Keying }
 import ./headers
-import ./inputs { Input, OutIsInput, Source }
+import ./inputs { Input, Origin, OutIsInput, Source }
 import ./job { Plan }
 import ./ledger
 import ./messages
@@ -121,10 +121,9 @@ fn Options.plan(self) -> Plan {
   }
 }
 
-// None stands for standard input.
-fn Options.sources(self) -> List<cli.File?> {
-  if @files.is_empty() { return [none] }
-  @files.map(file => file.file())
+fn Options.origins(self) -> List<Origin> {
+  if @files.is_empty() { return [:standard_input] }
+  @files.map(operand => if operand.file() is some(file) { :named(file) } else { :standard_input })
 }
 
 // Writes nothing until every result has been checked. Returns the report.
@@ -153,7 +152,7 @@ fn run(options: Options, plan: Plan) {
   claim never uses Stdout except [io.write_stdout, io.save_or_print]
 
   // The first is opened before --out is, since a script may write one pipe and then read the other.
-  checked = inputs.check(options.sources(), options.out)
+  checked = inputs.check(options.origins(), options.out)
   later = checked[1..]
   var input = checked[0].open(), balance = ""
   if options.out is some(file) {
