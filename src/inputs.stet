@@ -8,6 +8,9 @@ import unix
 // The system makes up the files in these folders, and may give one a new time at each opening.
 const made_up_folders: List<Text> = ["/proc/", "/sys/"]
 
+// Spreadsheets put this at the start of a file. It would otherwise be part of the first key.
+const byte_order_mark = "\u{feff}"
+
 // A file has changed if this has.
 pub data Stamp { size: Int, modified: FileTime }
 
@@ -18,7 +21,7 @@ pub type Origin = standard_input | named(cli.File)
 pub data Input { origin: Origin, stamp: Stamp? }
 
 // An input whose turn has come.
-pub type Source { pub readonly reader: io.Reader, handle: Handle, pub readonly stamp: Stamp? }
+pub type Source { reader: io.Reader, handle: Handle, stamp: Stamp? }
   claim every method { @stamp == old @stamp }
 
 // What a Source reads from. A named file is kept open, since its name may become another's.
@@ -117,6 +120,15 @@ pub fn Input.open(self) -> Source {
   }
 }
 
+// What a message calls it.
+pub fn Source.name(self) -> Str { @reader.name }
+
+// What's left to read, if its file or stream holds `contents`.
+pub spec fn Source.unread(self, contents: [u8]) -> [u8] {
+  end = min(contents.size, @reader.end)
+  contents[min(@reader.position(), end)..end]
+}
+
 spec fn Stamp.is_of(self, stat: Stat) -> Bool { stat.size == @size and stat.modified == @modified }
 
 // Like `io.Reader.fill`, but what it reads is from the file as it was at the start of the run.
@@ -139,13 +151,33 @@ pub fn Source.fill(edit self, size: Int) -> Int {
   filled
 }
 
-pub fn Source.skip(edit self, size: Int) {
-  require 0 <= size <= @reader.buffered().size
-
-  @reader.skip(size)
-}
-
 fn Source.check_unchanged(self) {
   at_start = @stamp else return
   if @handle.stamp() != at_start { fail io.Error { path: @reader.name, reason: :changed } }
+}
+
+// What `fill` has read, and hasn't been skipped yet.
+pub fn Source.buffered(self) -> [u8] { @reader.buffered() }
+
+pub fn Source.skip_buffered(edit self) { @reader.skip(@buffered().size) }
+
+pub spec fn without_mark(bytes: [u8]) -> [u8] {
+  if bytes.starts_with(byte_order_mark) { bytes[byte_order_mark.size..] } else { bytes }
+}
+
+pub fn Source.skip_byte_order_mark(edit self) {
+  claim @name() == (old self).name()
+  claim if succeeds { Source.fill never failed }
+  claim every contents: List<u8> {
+    if succeeds and io.holds(@name(), contents) {
+      @unread(contents) == without_mark((old self).unread(contents))
+    }
+  }
+
+  // Waiting for more bytes than it takes to tell would hold back a short first record.
+  for size in 1..=byte_order_mark.size {
+    if @fill(size) < size or @buffered()[size - 1] != byte_order_mark[size - 1] { return }
+  }
+
+  @reader.skip(byte_order_mark.size)
 }

@@ -6,7 +6,7 @@ import tasks
 import ./columns { BadName, Keying }
 import ./dealer { Dealer, is_dealt }
 import ./headers { BadHeader, Header, Headers }
-import ./inputs { Input, Source }
+import ./inputs { Input, Source, without_mark }
 import ./ledger { Ledger, Mistake, Role }
 import ./records { Format, Layout }
 import ./router { ChildCount, Policy, RecordCount, Route, Router }
@@ -15,9 +15,6 @@ import ./splitter { Splitter, UnclosedQuote, is_one_record, joined }
 
 // Reading stops while a child has this much waiting for it, so the input is never held whole.
 const max_batch_bytes = 256 << 10
-
-// Spreadsheets put this at the start of a file. It would otherwise be part of the first key.
-const byte_order_mark = "\u{feff}"
 
 const batch_filled = tasks.Notify.new()
 const batch_taken = tasks.Notify.new()
@@ -320,8 +317,8 @@ fn State.finish(edit self, take cpu_times: List<Duration?>) -> Outcome {
   Outcome { router: ended.dealer.router, ledger: ended.ledger, headers: ended.headers, cpu_times }
 }
 
-// Reads `input`, and then each of `later`. The first failure stops everything else.
-pub fn run(plan: Plan, edit input: Source, later: [Input]) -> Outcome {
+// Reads `source`, and then each of `later`. The first failure stops everything else.
+pub fn run(plan: Plan, edit source: Source, later: [Input]) -> Outcome {
   // There's an outcome only if the whole input was dealt, and every command ended well.
   claim if succeeds { deal_inputs returned _ and run_command never failed }
 
@@ -332,8 +329,8 @@ pub fn run(plan: Plan, edit input: Source, later: [Input]) -> Outcome {
   claim never uses Job.file_line except [run_command]
   claim never uses shell.run except [run_command]
   claim deal_inputs.calls.size <= 1
-  claim before deal_inputs(source, rest, _) {
-    identical(source, old input) and identical(rest, later)
+  claim before deal_inputs(first, rest, _) {
+    identical(first, old source) and identical(rest, later)
   }
 
   claim before deal_input(_, format) { format == plan.records.format() }
@@ -347,7 +344,7 @@ pub fn run(plan: Plan, edit input: Source, later: [Input]) -> Outcome {
 
   with Job = State.new(plan) {
     (_, cpu_times) = tasks.all(
-      () => deal_inputs(edit input, later, plan.records.format()),
+      () => deal_inputs(edit source, later, plan.records.format()),
       () => tasks.map_index(plan.children, child => summarize(plan, Size(child))),
     )
 
@@ -360,43 +357,14 @@ pub fn run(plan: Plan, edit input: Source, later: [Input]) -> Outcome {
   }
 }
 
-// What's left for this source, if its file or stream holds `contents`.
-spec fn unread(input: Source, contents: [u8]) -> [u8] {
-  end = min(contents.size, input.reader.end)
-  contents[min(input.reader.position(), end)..end]
-}
-
 spec fn with_last_line_feed(bytes: [u8]) -> [u8] {
   if bytes.is_empty() or bytes.last() == '\n' { bytes } else { bytes + ['\n'] }
-}
-
-spec fn without_mark(bytes: [u8]) -> [u8] {
-  if bytes.starts_with(byte_order_mark) { bytes[byte_order_mark.size..] } else { bytes }
-}
-
-fn skip_byte_order_mark(edit input: Source) {
-  claim input.reader.name == old input.reader.name
-  claim if succeeds { Source.fill never failed }
-  claim every contents: List<u8> {
-    if succeeds and io.holds(input.reader.name, contents) {
-      unread(input, contents) == without_mark(unread(old input, contents))
-    }
-  }
-
-  // Waiting for more bytes than it takes to tell would hold back a short first record.
-  for size in 1..=byte_order_mark.size {
-    if input.fill(size) < size or input.reader.buffered()[size - 1] != byte_order_mark[size - 1] {
-      return
-    }
-  }
-
-  input.skip(byte_order_mark.size)
 }
 
 // The records that have been dealt so far, in order.
 spec fn dealt() -> [u8] { Job.deal.calls.flat_map(call => call.args.record + ['\n']) }
 
-fn deal_inputs(edit input: Source, later: [Input], format: Format) {
+fn deal_inputs(edit source: Source, later: [Input], format: Format) {
   // Each file is opened in its turn, once all those before it have been dealt to their ends.
   claim before Input.open(next) {
     turn = Input.open.calls.size
@@ -404,10 +372,14 @@ fn deal_inputs(edit input: Source, later: [Input], format: Format) {
   }
 
   // They're dealt in the order given, each from its start, and none is left out.
-  claim before deal_input(source, _) {
+  claim before deal_input(opened, _) {
     turn = deal_input.calls.size
     turn == Input.open.calls.size
-      and if turn == 0 { identical(source, old input) } else { later[turn - 1].is_at_start(source) }
+      and if turn == 0 {
+        identical(opened, old source)
+      } else {
+        later[turn - 1].is_at_start(opened)
+      }
   }
 
   claim if succeeds {
@@ -420,10 +392,10 @@ fn deal_inputs(edit input: Source, later: [Input], format: Format) {
   claim if succeeds { Job.end_input called }
 
   {
-    deal_input(edit input, format)
+    deal_input(edit source, format)
     for next in later {
-      input = next.open()
-      deal_input(edit input, format)
+      source = next.open()
+      deal_input(edit source, format)
     }
   } catch failure {
     flaw: Flaw = match failure {
@@ -434,19 +406,19 @@ fn deal_inputs(edit input: Source, later: [Input], format: Format) {
       else => fail failure
     }
 
-    fail BadInput { name: input.reader.name, flaw }
+    fail BadInput { name: source.name(), flaw }
   }
 
   Job.end_input()
 }
 
 // Each file is complete in itself, so no record runs on from one into the next.
-fn deal_input(edit input: Source, format: Format) {
+fn deal_input(edit source: Source, format: Format) {
   // The records add up to the input, with a line feed at the end if it had none.
   claim never uses files except [files.read]
   claim every contents: List<u8> {
-    if succeeds and io.holds(input.reader.name, contents) {
-      dealt() == with_last_line_feed(without_mark(unread(old input, contents)))
+    if succeeds and io.holds(source.name(), contents) {
+      dealt() == with_last_line_feed(without_mark((old source).unread(contents)))
     }
   }
 
@@ -461,19 +433,19 @@ fn deal_input(edit input: Source, format: Format) {
   claim before Job.start_file { Job.deal never called }
 
   Job.start_file()
-  skip_byte_order_mark(edit input)
+  source.skip_byte_order_mark()
   var splitter = Splitter.new(format)
-  while input.fill(1) > 0 {
-    invariant input.reader.name == old input.reader.name and splitter.format == format
+  while source.fill(1) > 0 {
+    invariant source.name() == (old source).name() and splitter.format == format
     invariant every contents: List<u8> {
-      if io.holds(input.reader.name, contents) {
-        dealt() + splitter.unfinished + unread(input, contents)
-          == without_mark(unread(old input, contents))
+      if io.holds(source.name(), contents) {
+        dealt() + splitter.unfinished + source.unread(contents)
+          == without_mark((old source).unread(contents))
       }
     }
 
-    deal_all(splitter.add(input.reader.buffered()).records())
-    input.skip(input.reader.buffered().size)
+    deal_all(splitter.add(source.buffered()).records())
+    source.skip_buffered()
     batch_filled.wake_all()
 
     // Reading a file never waits, so the other tasks have to be given their turn.

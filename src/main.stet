@@ -129,11 +129,11 @@ fn Options.origins(self) -> List<Origin> {
 // Writes nothing until every result has been checked. Returns the report.
 fn summarize(
   plan: Plan,
-  edit input: Source,
+  edit source: Source,
   later: [Input],
   write: fn([u8]) fails io.Error,
 ) -> Text {
-  outcome = job.run(plan, edit input, later)
+  outcome = job.run(plan, edit source, later)
 
   var piece = outcome.headers.heading()
   for line in outcome.ledger.results(outcome.router) {
@@ -154,12 +154,12 @@ fn run(options: Options, plan: Plan) {
   // The first is opened before --out is, since a script may write one pipe and then read the other.
   checked = inputs.check(options.origins(), options.out)
   later = checked[1..]
-  var input = checked[0].open(), balance = ""
+  var source = checked[0].open(), balance = ""
   if options.out is some(file) {
     // The work is inside the save, so that a file that can't be written is noticed at the start.
-    io.save_or_print(file.path(), add => { balance = summarize(plan, edit input, later, add) })
+    io.save_or_print(file.path(), add => { balance = summarize(plan, edit source, later, add) })
   } else {
-    balance = summarize(plan, edit input, later, bytes => io.write_stdout(bytes))
+    balance = summarize(plan, edit source, later, bytes => io.write_stdout(bytes))
   }
 
   if not options.quiet { io.print_error(balance) }
