@@ -5,7 +5,7 @@ import io
 import tasks
 import ./columns { BadName, Keying }
 import ./dealer { Dealer, is_dealt }
-import ./headers { BadHeader, Header, Headers }
+import ./command_headers { BadHeader, Header, CommandHeaders }
 import ./inputs { Input, Source, without_mark }
 import ./ledger { Ledger, Mistake, Role }
 import ./records { Format, Layout }
@@ -44,7 +44,12 @@ data CarriageReturns {}
 pub type Flaw = unclosed_quote | carriage_returns | bad_name(BadName) | differs(HeaderDiffers)
 pub data BadInput { name: Text, flaw: Flaw }
 
-pub data Outcome { router: Router, ledger: Ledger, headers: Headers, cpu_times: List<Duration?> }
+pub data Outcome {
+  router: Router,
+  ledger: Ledger,
+  command_headers: CommandHeaders,
+  cpu_times: List<Duration?>,
+}
 
 shared port Job = State {
   start_file,
@@ -66,7 +71,7 @@ type State {
   plan: Plan,
   dealer: Dealer,
   ledger: Ledger,
-  headers: Headers,
+  command_headers: CommandHeaders,
   // This is the plan's at the start of each file, and is fixed once any header has been read.
   keying: Keying,
   // The first header in the input, which stands for those of all the files.
@@ -99,7 +104,7 @@ type State {
     }
   }
 
-  claim @headers.keying == @plan.results
+  claim @command_headers.keying == @plan.results
 
   // Only the methods named here touch the records, the subtotals and the results.
   claim every method except [deal, take_batch, finish] { identical(@dealer, old @dealer) }
@@ -107,13 +112,13 @@ type State {
     @subtotals == old @subtotals
   }
   claim every method except [file_line, finish] {
-    identical(@ledger, old @ledger) and identical(@headers, old @headers)
+    identical(@ledger, old @ledger) and identical(@command_headers, old @command_headers)
   }
   claim every method { @plan == old @plan }
 
 fn State.new(plan: Plan) -> State {
   claim result.plan == plan and result.keying == plan.records
-  claim result.input_header is none and result.headers.printed.is_empty()
+  claim result.input_header is none and result.command_headers.printed.is_empty()
   claim result.dealer.batches.all(batch => batch.is_empty())
 
   policy = Policy { may_split: plan.combiner is not none, hot_after: plan.hot_after }
@@ -122,7 +127,7 @@ fn State.new(plan: Plan) -> State {
     plan,
     dealer,
     ledger: Ledger.new(),
-    headers: Headers.new(plan.results),
+    command_headers: CommandHeaders.new(plan.results),
     keying: plan.records,
   }
 }
@@ -232,14 +237,14 @@ fn State.take_subtotals(edit self) -> List<u8>? {
 fn State.header_for(self, role: Role) -> List<u8> {
   claim result
     == if role is :combiner {
-      @headers.heading()
+      @command_headers.heading()
     } else if @plan.results is :from_header(_) and @input_header is some(first) {
       first.line + ['\n']
     } else {
       []
     }
 
-  if role is :combiner { return @headers.heading() }
+  if role is :combiner { return @command_headers.heading() }
   first = @input_header else return []
   if @plan.results is :from_header(_) { concat([first.line, "\n"]) } else { [] }
 }
@@ -253,18 +258,19 @@ spec fn is_given(role: Role, route: Route) -> Bool {
 
 fn State.file_line(edit self, role: Role, line: [u8]) fails Mistake | BadHeader {
   // If there are headers, a command's first line is its header, and is never filed as a result.
-  spec layout = (old @headers).layout_for(role)
+  spec layout = (old @command_headers).layout_for(role)
   claim (layout is none)
-    == (@plan.results is :from_header(_) and not (old @headers).printed.has(role))
+    == (@plan.results is :from_header(_) and not (old @command_headers).printed.has(role))
   claim if layout is none {
     identical(@ledger, old @ledger)
-      and (fails or (@headers.printed.get(role) is some(header) and header.line == line))
+      and (fails or (@command_headers.printed.get(role) is some(header) and header.line == line))
   } else {
-    identical(@headers, old @headers)
+    identical(@command_headers, old @command_headers)
   }
 
   claim every other: Role {
-    other == role or @headers.printed.get(other) == (old @headers).printed.get(other)
+    other == role
+      or @command_headers.printed.get(other) == (old @command_headers).printed.get(other)
   }
 
   // Any other line is filed under its own key and the command that printed it, and nothing else
@@ -294,7 +300,7 @@ fn State.file_line(edit self, role: Role, line: [u8]) fails Mistake | BadHeader 
         and (old @ledger).line_from(role, own) is none)
   }
 
-  result_layout = @headers.layout_for(role) else return @headers.add(role, line)
+  result_layout = @command_headers.layout_for(role) else return @command_headers.add(role, line)
   result_layout.read_key(line, edit @key)
   match role {
     :summarizer(child) => @ledger.add_summary(@dealer.router, child, @key, line)
@@ -304,17 +310,22 @@ fn State.file_line(edit self, role: Role, line: [u8]) fails Mistake | BadHeader 
 
 // A command that ends without its header has failed.
 fn State.end_output(self, role: Role) fails BadHeader {
-  claim succeeds == (@plan.results is :fixed(_) or @headers.printed.has(role))
+  claim succeeds == (@plan.results is :fixed(_) or @command_headers.printed.has(role))
 
-  if @headers.layout_for(role) is none { fail BadHeader { role, fault: :missing } }
+  if @command_headers.layout_for(role) is none { fail BadHeader { role, fault: :missing } }
 }
 
 fn State.finish(edit self, take cpu_times: List<Duration?>) -> Outcome {
   claim identical(result.router, old @dealer.router) and identical(result.ledger, old @ledger)
-  claim identical(result.headers, old @headers)
+  claim identical(result.command_headers, old @command_headers)
 
   ended = replace(edit self, State.new(@plan))
-  Outcome { router: ended.dealer.router, ledger: ended.ledger, headers: ended.headers, cpu_times }
+  Outcome {
+    router: ended.dealer.router,
+    ledger: ended.ledger,
+    command_headers: ended.command_headers,
+    cpu_times,
+  }
 }
 
 // Reads `source`, and then each of `later`. The first failure stops everything else.

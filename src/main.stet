@@ -6,7 +6,7 @@ import system
 import tasks
 import unix
 import ./columns { Choice, Column, Columns, Keying }
-import ./headers
+import ./command_headers
 import ./inputs { Input, Origin, OutIsInput, Source }
 import ./job { Plan }
 import ./ledger
@@ -135,7 +135,7 @@ fn summarize(
 ) -> Text {
   outcome = job.run(plan, edit source, later)
 
-  var piece = outcome.headers.heading()
+  var piece = outcome.command_headers.heading()
   for line in outcome.ledger.results(outcome.router) {
     piece.extend(line)
     piece.push('\n')
@@ -177,7 +177,7 @@ fn run_for_exit_code(options: Options, plan: Plan) -> u8 {
       job.CommandFailed(failed) => complain(command_failed, messages.for_command(failed))
       ledger.Mistake(mistake) =>
         complain(command_failed, messages.for_mistake(mistake, plan.records.width()))
-      headers.BadHeader(bad) =>
+      command_headers.BadHeader(bad) =>
         complain(command_failed, messages.for_header(bad, plan.results.format()))
       job.OutputCutShort(output) => complain(command_failed, messages.for_output(output))
       job.Interrupted(_) => complain(command_failed, "interrupted")

@@ -1,7 +1,7 @@
 // Words the reasons why a run failed. People count children from 1.
 import codec
 import ./columns { BadName }
-import ./headers { BadHeader }
+import ./command_headers { BadHeader }
 import ./job { BadInput, CommandFailed, HeaderDiffers, OutputCutShort }
 import ./keys
 import ./ledger { Mistake, Role }

@@ -12,7 +12,7 @@ pub data BadHeader { role: Role, fault: Fault }
 
 pub data Header { line: List<u8>, layout: Layout }
 
-pub type Headers { pub readonly keying: Keying, pub readonly printed: Map<Role, Header> }
+pub type CommandHeaders { pub readonly keying: Keying, pub readonly printed: Map<Role, Header> }
   claim if @keying is :fixed(_) { @printed.is_empty() }
 
   // They all have the same names, in the same order.
@@ -28,14 +28,14 @@ pub type Headers { pub readonly keying: Keying, pub readonly printed: Map<Role, 
       and choice.is_met(choice.format.names_of(header.line), header.layout)
   }
 
-pub fn Headers.new(keying: Keying) -> Headers {
+pub fn CommandHeaders.new(keying: Keying) -> CommandHeaders {
   claim result.keying == keying and result.printed.is_empty()
 
-  Headers { keying, printed: Map() }
+  CommandHeaders { keying, printed: Map() }
 }
 
 // Where the keys are in this command's results. It's none while the command still owes its header.
-pub fn Headers.layout_for(self, role: Role) -> read Layout? {
+pub fn CommandHeaders.layout_for(self, role: Role) -> read Layout? {
   claim if @keying is :fixed(layout) { result == layout }
   claim if @keying is :from_header(_) { result == @printed.get(role)?.layout }
 
@@ -46,7 +46,7 @@ pub fn Headers.layout_for(self, role: Role) -> read Layout? {
 }
 
 // Files the first line that a command printed.
-pub fn Headers.add(edit self, role: Role, line: [u8]) fails BadHeader {
+pub fn CommandHeaders.add(edit self, role: Role, line: [u8]) fails BadHeader {
   require @layout_for(role) is none
 
   // It's accepted just if it has the chosen columns, and the names of all that came before it.
@@ -81,7 +81,7 @@ pub fn Headers.add(edit self, role: Role, line: [u8]) fails BadHeader {
 
 // What goes before the subtotals, and before the results: summarizer 1's header as it was printed,
 // and a line feed. It's empty if there are no headers, or if no summarizer ran.
-pub fn Headers.heading(self) -> List<u8> {
+pub fn CommandHeaders.heading(self) -> List<u8> {
   claim result == if @printed.get(:summarizer(0)) is some(first) { first.line + ['\n'] } else { [] }
 
   first = @printed.get(:summarizer(0)) else return []

@@ -1,7 +1,8 @@
 import ./columns { Choice, parse }
 
-fn agreed(printed: [(Role, Str)]) -> Headers {
-  var headers = Headers.new(:from_header(Choice { format: :csv(','), columns: parse("name") }))
+fn agreed(printed: [(Role, Str)]) -> CommandHeaders {
+  var headers =
+    CommandHeaders.new(:from_header(Choice { format: :csv(','), columns: parse("name") }))
   for (role, line) in printed { headers.add(role, line) }
   headers
 }
