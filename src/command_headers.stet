@@ -1,16 +1,10 @@
 // Holds the header that each of the user's commands printed, and checks that they agree.
-import ./columns { BadName, Keying }
+import ./columns { Keying }
+import ./headers { Fault, Header }
 import ./ledger { Role }
 import ./records { Layout }
 
-pub type Fault =
-  | missing
-  | bad_name(BadName)
-  | differs(line: List<u8>, other: Role, other_line: List<u8>)
-
 pub data BadHeader { role: Role, fault: Fault }
-
-pub data Header { line: List<u8>, layout: Layout }
 
 pub type CommandHeaders { pub readonly keying: Keying, pub readonly printed: Map<Role, Header> }
   claim if @keying is :fixed(_) { @printed.is_empty() }
@@ -65,18 +59,18 @@ pub fn CommandHeaders.add(edit self, role: Role, line: [u8]) fails BadHeader {
   }
 
   :from_header(choice) = @keying else panic("a command owes a header only if there are headers")
-  own_names = choice.format.names(line)
-  layout = choice.layout(own_names) catch bad { fail BadHeader { role, fault: :bad_name(bad) } }
-  if not @printed.is_empty() {
-    // Any would do, since they agree, but summarizer 1's is the one that the user would have seen.
-    at = @printed.position(:summarizer(0)) else 0
-    earlier = @printed.value_at(at).line
-    if choice.format.names(earlier) != own_names {
-      fail BadHeader { role, fault: :differs(line, @printed.key_at(at), earlier) }
-    }
+  header = headers.accept(choice, :command(role), line, @example()) catch fault {
+    fail BadHeader { role, fault }
   }
 
-  @printed.put(role, Header { line, layout })
+  @printed.put(role, header)
+}
+
+// The header to compare a new one with. Any would do, since they agree, but summarizer 1's is the
+// one that the user would have seen.
+fn CommandHeaders.example(self) -> read Header? {
+  if @printed.is_empty() { return none }
+  @printed.value_at(@printed.position(:summarizer(0)) else 0)
 }
 
 // What goes before the subtotals, and before the results: summarizer 1's header as it was printed,

@@ -1,27 +1,26 @@
 import ./columns { Choice, parse }
 
 fn agreed(printed: [(Role, Str)]) -> CommandHeaders {
-  var headers =
-    CommandHeaders.new(:from_header(Choice { format: :csv(','), columns: parse("name") }))
-  for (role, line) in printed { headers.add(role, line) }
-  headers
+  var all = CommandHeaders.new(:from_header(Choice { format: :csv(','), columns: parse("name") }))
+  for (role, line) in printed { all.add(role, line) }
+  all
 }
 
 test "the heading is summarizer 1's as it was printed, whoever printed first" {
-  headers = agreed([(:summarizer(1), "n,name"), (:summarizer(0), "\"n\",name\r")])
-  expect headers.heading() == "\"n\",name\r\n".bytes
+  all = agreed([(:summarizer(1), "n,name"), (:summarizer(0), "\"n\",name\r")])
+  expect all.heading() == "\"n\",name\r\n".bytes
 }
 
 test "each command owes a header of its own" {
-  headers = agreed([(:summarizer(0), "n,name")])
-  expect headers.layout_for(:summarizer(0)) == Layout { format: :csv(','), key_fields: [2] }
-  expect headers.layout_for(each(Role.summarizer(1), :combiner)) is none
+  all = agreed([(:summarizer(0), "n,name")])
+  expect all.layout_for(:summarizer(0)) == Layout { format: :csv(','), key_fields: [2] }
+  expect all.layout_for(each(Role.summarizer(1), :combiner)) is none
 }
 
 test "a header with other names, more, fewer or another order is refused" {
   line = each("N,name", "n ,name", "n,name,", "n,name,x", "name", "name,n", "\"n\r\",name")
   expect agreed([(:summarizer(1), "n,name"), (:combiner, line)]) fails BadHeader {
     role: :combiner,
-    fault: :differs(_, :summarizer(1), _),
+    fault: :differs(_, Header { author: :command(:summarizer(1)), .. }),
   }
 }

@@ -3,9 +3,10 @@
 import exec
 import io
 import tasks
-import ./columns { BadName, Keying }
+import ./columns { Keying }
+import ./command_headers { BadHeader, CommandHeaders }
 import ./dealer { Dealer, is_dealt }
-import ./command_headers { BadHeader, Header, CommandHeaders }
+import ./headers { Fault, Header }
 import ./inputs { Input, Source, without_mark }
 import ./ledger { Ledger, Mistake, Role }
 import ./records { Format, Layout }
@@ -35,13 +36,12 @@ pub data Interrupted {}
 // A command's output ended inside quotes. An UnclosedQuote is about the input.
 pub data OutputCutShort { role: Role }
 
-// A later file's header doesn't have the names of the first, in their order.
-pub data HeaderDiffers { line: List<u8>, first_line: List<u8> }
+pub data NoHeader { role: Role }
 
 // A file's lines seem to end in a carriage return alone.
 data CarriageReturns {}
 
-pub type Flaw = unclosed_quote | carriage_returns | bad_name(BadName) | differs(HeaderDiffers)
+pub type Flaw = unclosed_quote | carriage_returns | bad_header(Fault)
 pub data BadInput { name: Text, flaw: Flaw }
 
 pub data Outcome {
@@ -138,7 +138,7 @@ fn State.start_file(edit self) {
   @keying = @plan.records
 }
 
-fn State.deal(edit self, record: [u8]) fails BadName | HeaderDiffers {
+fn State.deal(edit self, record: [u8]) fails Fault {
   // The header says where the keys are, and isn't dealt. Any other record is, under its own key.
   claim match old @keying {
     :from_header(choice) => identical(@dealer, old @dealer)
@@ -169,17 +169,9 @@ fn State.deal(edit self, record: [u8]) fails BadName | HeaderDiffers {
 
   match @keying {
     :from_header(choice) => {
-      names = choice.format.names(record)
-      layout = choice.layout(names)
-      if @input_header is some(first) {
-        if names != choice.format.names(first.line) {
-          fail HeaderDiffers { line: record, first_line: first.line }
-        }
-      } else {
-        @input_header = Header { line: record, layout }
-      }
-
-      @keying = :fixed(layout)
+      header = headers.accept(choice, :input, record, @input_header)
+      @keying = :fixed(header.layout)
+      if @input_header is none { @input_header = header }
     }
     :fixed(layout) => {
       layout.read_key(record, edit @key)
@@ -309,10 +301,10 @@ fn State.file_line(edit self, role: Role, line: [u8]) fails Mistake | BadHeader 
 }
 
 // A command that ends without its header has failed.
-fn State.end_output(self, role: Role) fails BadHeader {
+fn State.end_output(self, role: Role) fails NoHeader {
   claim succeeds == (@plan.results is :fixed(_) or @command_headers.printed.has(role))
 
-  if @command_headers.layout_for(role) is none { fail BadHeader { role, fault: :missing } }
+  if @command_headers.layout_for(role) is none { fail NoHeader { role } }
 }
 
 fn State.finish(edit self, take cpu_times: List<Duration?>) -> Outcome {
@@ -412,8 +404,7 @@ fn deal_inputs(edit source: Source, later: [Input], format: Format) {
     flaw: Flaw = match failure {
       UnclosedQuote(_) => :unclosed_quote
       CarriageReturns(_) => :carriage_returns
-      BadName(bad) => :bad_name(bad)
-      HeaderDiffers(differs) => :differs(differs)
+      Fault(fault) => :bad_header(fault)
       else => fail failure
     }
 

@@ -177,14 +177,12 @@ fn run_for_exit_code(options: Options, plan: Plan) -> u8 {
       job.CommandFailed(failed) => complain(command_failed, messages.for_command(failed))
       ledger.Mistake(mistake) =>
         complain(command_failed, messages.for_mistake(mistake, plan.records.width()))
-      command_headers.BadHeader(bad) =>
-        complain(command_failed, messages.for_header(bad, plan.results.format()))
+      command_headers.BadHeader(bad) => complain(command_failed, messages.for_header(bad))
+      job.NoHeader(missing) => complain(command_failed, messages.for_no_header(missing))
       job.OutputCutShort(output) => complain(command_failed, messages.for_output(output))
       job.Interrupted(_) => complain(command_failed, "interrupted")
-      job.BadInput(bad) => complain(
-        bad_usage_or_file,
-        messages.for_input(bad, plan.records.format(), options.files.size > 1),
-      )
+      job.BadInput(bad) =>
+        complain(bad_usage_or_file, messages.for_input(bad, options.files.size > 1))
       OutIsInput(_) => complain(bad_usage_or_file, "--out is the input")
       io.Error(e) => if e.reason is :closed {
         unix.SignalKind.pipe.exit_code()

@@ -2,10 +2,10 @@
 import codec
 import ./columns { BadName }
 import ./command_headers { BadHeader }
-import ./job { BadInput, CommandFailed, HeaderDiffers, OutputCutShort }
+import ./headers { Fault, Header }
+import ./job { BadInput, CommandFailed, NoHeader, OutputCutShort }
 import ./keys
 import ./ledger { Mistake, Role }
-import ./records { Format }
 
 const max_shown_bytes = 100
 
@@ -49,41 +49,46 @@ fn for_name(whose: Str, bad: BadName) -> Text {
   "{whose}'s header has {problem} named \"{printable(bad.name)}\""
 }
 
-// Says where two headers first differ. The names are shown whole, or they too could look the same.
-fn difference(format: Format, former: [u8], latter: [u8]) -> Text {
-  (names, others) = (format.names(former), format.names(latter))
+// Shows both headers, and where they first differ. Those names are whole, or they too could look
+// the same.
+fn for_difference(whose: Str, line: [u8], earlier: Header) -> Text {
+  (verb, before) = match earlier.author {
+    :input => ("has", "the first header was")
+    :command(role) => ("printed", "{name_of(role)} printed")
+  }
+
+  format = earlier.layout.format
+  (names, others) = (format.names(line), format.names(earlier.line))
   var at = 0
   while at < names.size and names.get(at) == others.get(at) { at += 1 }
-  "column {at + 1} is {name_at(names, at)} in the former and {name_at(others, at)} in the latter"
+  "{whose} {verb} the header {quoted(line)}, but {before} {quoted(earlier.line)}; column {at + 1}"
+    + " is {name_at(names, at)} in the former and {name_at(others, at)} in the latter"
 }
 
 fn name_at(names: [List<u8>], at: Int) -> Text {
   if names.get(at) is some(name) { "\"{printable(name)}\"" } else { "missing" }
 }
 
-pub fn for_input(bad: BadInput, format: Format, is_one_of_several: Bool) -> Text {
+fn for_fault(whose: Str, fault: Fault) -> Text {
+  match fault {
+    :bad_name(bad) => for_name(whose, bad)
+    :differs(line, earlier) => for_difference(whose, line, earlier)
+  }
+}
+
+pub fn for_input(bad: BadInput, is_one_of_several: Bool) -> Text {
   whose = if is_one_of_several { "\"{printable(bad.name)}\"" } else { "the input" }
   match bad.flaw {
     :unclosed_quote => "{whose} has a quote that's never closed"
     :carriage_returns =>
       "{whose} has a carriage return in its only record, but lines have to end in a line feed"
-    :bad_name(name) => for_name(whose, name)
-    :differs(HeaderDiffers { line, first_line }) =>
-      "{whose} has the header {quoted(line)}, but the first header was {quoted(first_line)}"
-        + "; {difference(format, line, first_line)}"
+    :bad_header(fault) => for_fault(whose, fault)
   }
 }
 
-pub fn for_header(bad: BadHeader, format: Format) -> Text {
-  who = name_of(bad.role)
-  match bad.fault {
-    :missing => "{who} printed no header"
-    :bad_name(name) => for_name(who, name)
-    :differs(line, other, other_line) =>
-      "{who} printed the header {quoted(line)}, but {name_of(other)} printed {quoted(other_line)}"
-        + "; {difference(format, line, other_line)}"
-  }
-}
+pub fn for_header(bad: BadHeader) -> Text { for_fault(name_of(bad.role), bad.fault) }
+
+pub fn for_no_header(missing: NoHeader) -> Text { "{name_of(missing.role)} printed no header" }
 
 pub fn for_output(cut_short: OutputCutShort) -> Text {
   "{name_of(cut_short.role)} printed a quote that it never closed"
