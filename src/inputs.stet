@@ -4,6 +4,7 @@ import cli
 import io
 import system { FileTime, Stat }
 import unix
+import ./headers { Fault }
 
 // The system makes up the files in these folders, and may give one a new time at each opening.
 const made_up_folders: List<Text> = ["/proc/", "/sys/"]
@@ -28,6 +29,14 @@ pub type Source { reader: io.Reader, handle: Handle, stamp: Stamp? }
 type Handle = standard_input | opened(io.File)
 
 pub data OutIsInput {}
+
+// What can be wrong with what an input holds.
+pub type Flaw =
+  | unclosed_quote
+  | carriage_returns  // Its lines seem to end in a carriage return alone.
+  | bad_header(Fault)
+
+pub data BadInput { name: Text, flaw: Flaw }
 
 // Refuses a file that the results would replace, that's missing, or that plainly can't be read.
 pub fn check(origins: [Origin], out: cli.File?) -> List<Input> {

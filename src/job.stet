@@ -6,13 +6,13 @@ import tasks
 import ./columns { Keying }
 import ./command_headers { BadHeader, CommandHeaders }
 import ./dealer { Dealer, is_dealt }
-import ./headers { Fault, Header }
-import ./inputs { Input, Source, without_mark }
+import ./headers { Header }
+import ./inputs { BadInput, Flaw, Input, Source, without_mark }
 import ./ledger { Ledger, Mistake, Role }
 import ./records { Format, Layout }
 import ./router { ChildCount, Policy, RecordCount, Route, Router }
 import ./shell
-import ./splitter { Splitter, UnclosedQuote, is_one_record, joined }
+import ./splitter { Splitter, is_one_record, joined }
 
 // Reading stops while a child has this much waiting for it, so the input is never held whole.
 const max_batch_bytes = 256 << 10
@@ -33,16 +33,10 @@ pub data Plan {
 pub data CommandFailed { role: Role, trouble: shell.Trouble }
 pub data Interrupted {}
 
-// A command's output ended inside quotes. An UnclosedQuote is about the input.
+// A command's output ended inside quotes.
 pub data OutputCutShort { role: Role }
 
 pub data NoHeader { role: Role }
-
-// A file's lines seem to end in a carriage return alone.
-data CarriageReturns {}
-
-pub type Flaw = unclosed_quote | carriage_returns | bad_header(Fault)
-pub data BadInput { name: Text, flaw: Flaw }
 
 pub data Outcome {
   router: Router,
@@ -138,7 +132,7 @@ fn State.start_file(edit self) {
   @keying = @plan.records
 }
 
-fn State.deal(edit self, record: [u8]) fails Fault {
+fn State.deal(edit self, record: [u8]) fails Flaw {
   // The header says where the keys are, and isn't dealt. Any other record is, under its own key.
   claim match old @keying {
     :from_header(choice) => identical(@dealer, old @dealer)
@@ -169,7 +163,10 @@ fn State.deal(edit self, record: [u8]) fails Fault {
 
   match @keying {
     :from_header(choice) => {
-      header = headers.accept(choice, :input, record, @input_header)
+      header = headers.accept(choice, :input, record, @input_header) catch fault {
+        fail Flaw.bad_header(fault)
+      }
+
       @keying = :fixed(header.layout)
       if @input_header is none { @input_header = header }
     }
@@ -400,14 +397,7 @@ fn deal_inputs(edit source: Source, later: [Input], format: Format) {
       source = next.open()
       deal_input(edit source, format)
     }
-  } catch failure {
-    flaw: Flaw = match failure {
-      UnclosedQuote(_) => :unclosed_quote
-      CarriageReturns(_) => :carriage_returns
-      Fault(fault) => :bad_header(fault)
-      else => fail failure
-    }
-
+  } catch Flaw(flaw) {
     fail BadInput { name: source.name(), flaw }
   }
 
@@ -456,7 +446,9 @@ fn deal_input(edit source: Source, format: Format) {
     }
   }
 
-  if splitter.has_return_endings() { fail CarriageReturns {} }
+  // Carriage returns come first, since they can make a quote seem unclosed, or a header seem bad.
+  if splitter.has_return_endings() { fail Flaw.carriage_returns }
+  if splitter.is_in_quotes() { fail Flaw.unclosed_quote }
   if splitter.finish() is some(record) { Job.deal(record) }
 }
 
@@ -517,8 +509,8 @@ fn run_command(
     fail CommandFailed { role, trouble }
   }
 
-  last = output.finish() catch _ { fail OutputCutShort { role } }
-  if last is some(line) { Job.file_line(role, line) }
+  if output.is_in_quotes() { fail OutputCutShort { role } }
+  if output.finish() is some(line) { Job.file_line(role, line) }
   Job.end_output(role)
   cpu_time
 }

@@ -181,7 +181,7 @@ fn run_for_exit_code(options: Options, plan: Plan) -> u8 {
       job.NoHeader(missing) => complain(command_failed, messages.for_no_header(missing))
       job.OutputCutShort(output) => complain(command_failed, messages.for_output(output))
       job.Interrupted(_) => complain(command_failed, "interrupted")
-      job.BadInput(bad) =>
+      inputs.BadInput(bad) =>
         complain(bad_usage_or_file, messages.for_input(bad, options.files.size > 1))
       OutIsInput(_) => complain(bad_usage_or_file, "--out is the input")
       io.Error(e) => if e.reason is :closed {

@@ -3,7 +3,8 @@ import codec
 import ./columns { BadName }
 import ./command_headers { BadHeader }
 import ./headers { Fault, Header }
-import ./job { BadInput, CommandFailed, NoHeader, OutputCutShort }
+import ./inputs { BadInput }
+import ./job { CommandFailed, NoHeader, OutputCutShort }
 import ./keys
 import ./ledger { Mistake, Role }
 

@@ -3,8 +3,6 @@
 import ./quoting { Place, next_place, symbol_of }
 import ./records { Format }
 
-pub data UnclosedQuote {}
-
 // The records one after another, each followed by a line feed.
 pub spec fn joined(records: [[u8]]) -> [u8] { records.flat_map(record => record + ['\n']) }
 
@@ -143,13 +141,17 @@ pub fn Splitter.has_return_endings(self) -> Bool {
   false
 }
 
+// Whether the stream would end inside quotes, if it ended here.
+pub fn Splitter.is_in_quotes(self) -> Bool {
+  claim result == not is_one_record(@format, @unfinished)
+
+  @place is :in_quotes
+}
+
 // Returns the last record, if no line feed followed it.
 pub fn Splitter.finish(take self) -> List<u8>? {
-  claim succeeds == is_one_record(@format, @unfinished)
-  claim if succeeds {
-    result == if @unfinished.is_empty() { none } else { @unfinished }
-  }
+  proved require is_one_record(@format, @unfinished)
+  claim (result else []) == @unfinished and (result is none) == @unfinished.is_empty()
 
-  if @place is :in_quotes { fail UnclosedQuote {} }
   if @unfinished.is_empty() { none } else { @unfinished }
 }

@@ -1,12 +1,15 @@
 import csv
 import ./records { key }
 
+data UnclosedQuote {}
+
 fn split(input: [u8], chunk_size: Size, format: Format = :plain(',')) -> List<List<u8>> {
   var splitter = Splitter.new(format), found = List<List<u8>>()
   for chunk in input.chunks(chunk_size) {
     for record in splitter.add(chunk).records() { found.push(record) }
   }
 
+  if splitter.is_in_quotes() { fail UnclosedQuote {} }
   if splitter.finish() is some(last) { found.push(last) }
   found
 }
