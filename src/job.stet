@@ -6,7 +6,7 @@ import tasks
 import ./columns { Keying }
 import ./command_headers { BadHeader, CommandHeaders }
 import ./dealer { Dealer, is_dealt }
-import ./headers { Header }
+import ./input_header { InputHeader, is_judged }
 import ./inputs { BadInput, Flaw, Input, Source, without_mark }
 import ./ledger { Ledger, Mistake, Role }
 import ./records { Format, Layout }
@@ -47,7 +47,7 @@ pub data Outcome {
 
 shared port Job = State {
   start_file,
-  deal,
+  add_record,
   end_input,
   has_room,
   has_batch,
@@ -66,10 +66,7 @@ type State {
   dealer: Dealer,
   ledger: Ledger,
   command_headers: CommandHeaders,
-  // This is the plan's at the start of each file, and is fixed once any header has been read.
-  keying: Keying,
-  // The first header in the input, which stands for those of all the files.
-  input_header: Header? = none,
+  input_header: InputHeader,
   // The latest key, which is kept only so that its memory is reused.
   key: List<u8> = [],
   has_input_ended: Bool = false,
@@ -81,27 +78,17 @@ type State {
   claim @dealer.router.policy.hot_after == @plan.hot_after
   claim @dealer.batches.size == @plan.children
 
-  // Only a file's first record can be a header, and only if the plan says that there is one.
-  claim if @keying is :from_header(_) { @keying == @plan.records }
-  claim if @plan.records is :fixed(_) { @keying == @plan.records }
-  claim every method except [start_file, deal, finish] { @keying == old @keying }
-  claim every method except [deal, finish] { @input_header == old @input_header }
-
-  // If there are headers, no record is dealt before the first, and every file's keys are in the
-  // columns where that one has them.
-  claim if @plan.records is :from_header(choice) {
-    if @input_header is some(first) {
-      (@keying is :from_header(_) or @keying == :fixed(first.layout))
-        and choice.is_met(choice.format.names_of(first.line), first.layout)
-    } else {
-      @keying is :from_header(_) and @dealer.router.total == 0
-    }
+  // Headers are looked for as the plan says, and no record is dealt before the input's first.
+  claim @input_header.keying == @plan.records
+  claim if @plan.records is :from_header(_) and @input_header.first is none {
+    @dealer.router.total == 0
   }
 
   claim @command_headers.keying == @plan.results
 
-  // Only the methods named here touch the records, the subtotals and the results.
-  claim every method except [deal, take_batch, finish] { identical(@dealer, old @dealer) }
+  // Only the methods named here touch the headers, the records, the subtotals and the results.
+  claim every method except [start_file, add_record, finish] { @input_header == old @input_header }
+  claim every method except [add_record, take_batch, finish] { identical(@dealer, old @dealer) }
   claim every method except [gather_subtotals, take_subtotals, finish] {
     @subtotals == old @subtotals
   }
@@ -111,8 +98,8 @@ type State {
   claim every method { @plan == old @plan }
 
 fn State.new(plan: Plan) -> State {
-  claim result.plan == plan and result.keying == plan.records
-  claim result.input_header is none and result.command_headers.printed.is_empty()
+  claim result.plan == plan
+  claim result.input_header.first is none and result.command_headers.printed.is_empty()
   claim result.dealer.batches.all(batch => batch.is_empty())
 
   policy = Policy { may_split: plan.combiner is not none, hot_after: plan.hot_after }
@@ -122,59 +109,31 @@ fn State.new(plan: Plan) -> State {
     dealer,
     ledger: Ledger.new(),
     command_headers: CommandHeaders.new(plan.results),
-    keying: plan.records,
+    input_header: InputHeader.new(plan.records),
   }
 }
 
 fn State.start_file(edit self) {
-  claim @keying == @plan.records
+  claim @input_header.first == old @input_header.first
+  claim (@input_header.layout is none) == (@plan.records is :from_header(_))
 
-  @keying = @plan.records
+  @input_header.start_file()
 }
 
-fn State.deal(edit self, record: [u8]) fails Flaw {
-  // The header says where the keys are, and isn't dealt. Any other record is, under its own key.
-  claim match old @keying {
-    :from_header(choice) => identical(@dealer, old @dealer)
-      and (fails
-        or (@keying is :fixed(layout) and choice.is_met(choice.format.names_of(record), layout)))
-    :fixed(layout) => succeeds and @keying == old @keying and any child in 0..@plan.children {
+fn State.add_record(edit self, record: [u8]) fails Flaw {
+  // A header isn't dealt. Any other record is, under its own key.
+  claim if (old @input_header).layout is some(layout) {
+    succeeds and @input_header == old @input_header and any child in 0..@plan.children {
       is_dealt(old @dealer, @dealer, layout.key_of(record), record, child)
     }
-  }
-
-  // The first header is refused only if it doesn't have the chosen columns. A later one is accepted
-  // just if it has the first's names, in the same order, whatever the key and the other options.
-  claim if old @keying is :from_header(choice) {
-    names = choice.format.names_of(record)
-    if old @input_header is some(first) {
-      succeeds == (names == choice.format.names_of(first.line))
-    } else {
-      succeeds or every layout: Layout { not choice.is_met(names, layout) }
-    }
-  }
-
-  // Only the first header is kept, unchanged.
-  claim if succeeds and old @keying is :from_header(_) and old @input_header is none {
-    @input_header is some(kept) and kept.line == record
   } else {
-    @input_header == old @input_header
+    identical(@dealer, old @dealer)
+      and is_judged(old @input_header, @input_header, record, succeeds)
   }
 
-  match @keying {
-    :from_header(choice) => {
-      header = headers.accept(choice, :input, record, @input_header) catch fault {
-        fail Flaw.bad_header(fault)
-      }
-
-      @keying = :fixed(header.layout)
-      if @input_header is none { @input_header = header }
-    }
-    :fixed(layout) => {
-      layout.read_key(record, edit @key)
-      @dealer.deal(@key, record)
-    }
-  }
+  layout = @input_header.layout else return @input_header.add(record)
+  layout.read_key(record, edit @key)
+  @dealer.deal(@key, record)
 }
 
 fn State.end_input(edit self) {
@@ -227,14 +186,14 @@ fn State.header_for(self, role: Role) -> List<u8> {
   claim result
     == if role is :combiner {
       @command_headers.heading()
-    } else if @plan.results is :from_header(_) and @input_header is some(first) {
+    } else if @plan.results is :from_header(_) and @input_header.first is some(first) {
       first.line + ['\n']
     } else {
       []
     }
 
   if role is :combiner { return @command_headers.heading() }
-  first = @input_header else return []
+  first = @input_header.first else return []
   if @plan.results is :from_header(_) { concat([first.line, "\n"]) } else { [] }
 }
 
@@ -323,7 +282,7 @@ pub fn run(plan: Plan, edit source: Source, later: [Input]) -> Outcome {
   claim if succeeds { deal_inputs returned _ and run_command never failed }
 
   // Nothing goes around the functions that have the claims on these calls.
-  claim never uses Job.deal except [deal_input]
+  claim never uses Job.add_record except [deal_input]
   claim never uses Job.start_file except [deal_input]
   claim never uses Job.take_batch except [summarize]
   claim never uses Job.file_line except [run_command]
@@ -362,7 +321,9 @@ spec fn with_last_line_feed(bytes: [u8]) -> [u8] {
 }
 
 // The records that have been dealt so far, in order.
-spec fn dealt() -> [u8] { Job.deal.calls.flat_map(call => call.args.record + ['\n']) }
+spec fn dealt() -> [u8] {
+  Job.add_record.calls.flat_map(call => call.args.record + ['\n'])
+}
 
 fn deal_inputs(edit source: Source, later: [Input], format: Format) {
   // Each file is opened in its turn, once all those before it have been dealt to their ends.
@@ -388,7 +349,7 @@ fn deal_inputs(edit source: Source, later: [Input], format: Format) {
 
   claim never uses files except [files.read]
 
-  claim before Job.deal(_) { Job.end_input never called }
+  claim before Job.add_record(_) { Job.end_input never called }
   claim if succeeds { Job.end_input called }
 
   {
@@ -414,15 +375,15 @@ fn deal_input(edit source: Source, format: Format) {
     }
   }
 
-  claim before Job.deal(record) { is_one_record(format, record) }
+  claim before Job.add_record(record) { is_one_record(format, record) }
 
   // Neither a header that's refused nor a change to the file is ever passed over.
-  claim if succeeds { Job.deal never failed and Source.fill never failed }
+  claim if succeeds { Job.add_record never failed and Source.fill never failed }
   claim never uses io.Reader.fill except [Source.fill]
 
   // Any header is looked for in the file's first record, and in no other.
-  claim before Job.deal(_) { Job.start_file called }
-  claim before Job.start_file { Job.deal never called }
+  claim before Job.add_record(_) { Job.start_file called }
+  claim before Job.start_file { Job.add_record never called }
 
   Job.start_file()
   source.skip_byte_order_mark()
@@ -449,13 +410,13 @@ fn deal_input(edit source: Source, format: Format) {
   // Carriage returns come first, since they can make a quote seem unclosed, or a header seem bad.
   if splitter.has_return_endings() { fail Flaw.carriage_returns }
   if splitter.is_in_quotes() { fail Flaw.unclosed_quote }
-  if splitter.finish() is some(record) { Job.deal(record) }
+  if splitter.finish() is some(record) { Job.add_record(record) }
 }
 
 fn deal_all(records: [[u8]]) {
-  claim if succeeds { dealt() == joined(records) and Job.deal never failed }
+  claim if succeeds { dealt() == joined(records) and Job.add_record never failed }
 
-  for record in records { Job.deal(record) }
+  for record in records { Job.add_record(record) }
 }
 
 // Returns false if the child's input has ended, or the task was canceled.
