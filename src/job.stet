@@ -3,14 +3,14 @@
 import exec
 import io
 import tasks
-import ./columns { Keying }
 import ./command_headers { BadHeader, CommandHeaders }
 import ./dealer { Dealer, is_dealt }
 import ./input_header { InputHeader, is_judged }
 import ./inputs { BadInput, Flaw, Input, Source, without_mark }
 import ./ledger { Ledger, Mistake, Role }
+import ./plan { Plan }
 import ./records { Format, Layout }
-import ./router { ChildCount, Policy, RecordCount, Route, Router }
+import ./router { Policy, Route, Router }
 import ./shell
 import ./splitter { Splitter, is_one_record, joined }
 
@@ -19,16 +19,6 @@ const max_batch_bytes = 256 << 10
 
 const batch_filled = tasks.Notify.new()
 const batch_taken = tasks.Notify.new()
-
-pub data Plan {
-  children: ChildCount,
-  summarizer: Text,
-  combiner: Text?,
-  hot_after: RecordCount,
-  records: Keying,
-  // If the commands print headers, they're given headers too.
-  results: Keying,
-}
 
 pub data CommandFailed { role: Role, trouble: shell.Trouble }
 pub data Interrupted {}
@@ -186,7 +176,7 @@ fn State.header_for(self, role: Role) -> List<u8> {
   claim result
     == if role is :combiner {
       @command_headers.heading()
-    } else if @plan.results is :from_header(_) and @input_header.first is some(first) {
+    } else if @plan.passes_header_on and @input_header.first is some(first) {
       first.line + ['\n']
     } else {
       []
@@ -194,7 +184,7 @@ fn State.header_for(self, role: Role) -> List<u8> {
 
   if role is :combiner { return @command_headers.heading() }
   first = @input_header.first else return []
-  if @plan.results is :from_header(_) { concat([first.line, "\n"]) } else { [] }
+  if @plan.passes_header_on { concat([first.line, "\n"]) } else { [] }
 }
 
 spec fn is_given(role: Role, route: Route) -> Bool {

@@ -8,9 +8,10 @@ import unix
 import ./columns { Choice, Column, Columns, Keying }
 import ./command_headers
 import ./inputs { Input, Origin, OutIsInput, Source }
-import ./job { Plan }
+import ./job
 import ./ledger
 import ./messages
+import ./plan { Plan }
 import ./records { Field, Format, Layout }
 import ./report
 import ./router { ChildCount, RecordCount, max_children }
@@ -118,6 +119,7 @@ fn Options.plan(self) -> Plan {
       else fail bad_usage("a name in --key needs --header or --skip-header"),
     results: keying_for(in_results, @header)
       else fail bad_usage("a name in --result-key needs --header"),
+    passes_header_on: @header,
   }
 }
 
