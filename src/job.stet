@@ -274,7 +274,7 @@ pub fn run(plan: Plan, edit source: Source, later: [Input]) -> Outcome {
   // Nothing goes around the functions that have the claims on these calls.
   claim never uses Job.add_record except [deal_input]
   claim never uses Job.start_file except [deal_input]
-  claim never uses Job.take_batch except [summarize]
+  claim never uses Job.take_batch except [run_summarizer]
   claim never uses Job.file_line except [run_command]
   claim never uses shell.run except [run_command]
   claim deal_inputs.calls.size <= 1
@@ -294,7 +294,7 @@ pub fn run(plan: Plan, edit source: Source, later: [Input]) -> Outcome {
   with Job = State.new(plan) {
     (_, cpu_times) = tasks.all(
       () => deal_inputs(edit source, later, plan.records.format()),
-      () => tasks.map_index(plan.children, child => summarize(plan, Size(child))),
+      () => tasks.map_index(plan.children, child => run_summarizer(plan, Size(child))),
     )
 
     if tasks.is_canceled() { fail Interrupted {} }
@@ -414,7 +414,7 @@ fn wait_for_batch(child: Size) -> Bool {
   batch_filled.wait_until(forever, () => Job.has_news(child)) and Job.has_batch(child)
 }
 
-fn summarize(plan: Plan, child: Size) -> Duration? {
+fn run_summarizer(plan: Plan, child: Size) -> Duration? {
   // One copy of the summarizer gets this child's batches, and its lines are filed as this child's.
   claim shell.run.calls.size <= 1
   claim before shell.run(command, _, _, _, _) { command == plan.summarizer }

@@ -129,7 +129,7 @@ fn Options.origins(self) -> List<Origin> {
 }
 
 // Writes nothing until every result has been checked. Returns the report.
-fn summarize(
+fn run_and_write(
   plan: Plan,
   edit source: Source,
   later: [Input],
@@ -159,9 +159,9 @@ fn run(options: Options, plan: Plan) {
   var source = checked[0].open(), balance = ""
   if options.out is some(file) {
     // The work is inside the save, so that a file that can't be written is noticed at the start.
-    io.save_or_print(file.path(), add => { balance = summarize(plan, edit source, later, add) })
+    io.save_or_print(file.path(), add => { balance = run_and_write(plan, edit source, later, add) })
   } else {
-    balance = summarize(plan, edit source, later, bytes => io.write_stdout(bytes))
+    balance = run_and_write(plan, edit source, later, bytes => io.write_stdout(bytes))
   }
 
   if not options.quiet { io.print_error(balance) }
