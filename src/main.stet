@@ -16,6 +16,7 @@ import ./records { Field, Format, Layout }
 import ./report
 import ./router { ChildCount, RecordCount, max_children }
 import ./shell
+import ./state
 
 const command_failed: u8 = 1
 const bad_usage_or_file: u8 = 2
@@ -180,7 +181,7 @@ fn run_for_exit_code(options: Options, plan: Plan) -> u8 {
       ledger.Mistake(mistake) =>
         complain(command_failed, messages.for_mistake(mistake, plan.records.width()))
       command_headers.BadHeader(bad) => complain(command_failed, messages.for_header(bad))
-      job.NoHeader(missing) => complain(command_failed, messages.for_no_header(missing))
+      state.NoHeader(missing) => complain(command_failed, messages.for_no_header(missing))
       job.OutputCutShort(output) => complain(command_failed, messages.for_output(output))
       job.Interrupted(_) => complain(command_failed, "interrupted")
       inputs.BadInput(bad) =>

@@ -4,9 +4,10 @@ import ./columns { BadName }
 import ./command_headers { BadHeader }
 import ./headers { Fault, Header }
 import ./inputs { BadInput }
-import ./job { CommandFailed, NoHeader, OutputCutShort }
+import ./job { CommandFailed, OutputCutShort }
 import ./keys
 import ./ledger { Mistake, Role }
+import ./state { NoHeader }
 
 const max_shown_bytes = 100
 
