@@ -7,6 +7,7 @@ import tasks
 import unix
 import ./columns { Choice, Column, Columns, Keying }
 import ./command_headers
+import ./commands
 import ./inputs { Input, Origin, OutIsInput, Source }
 import ./job
 import ./ledger
@@ -177,13 +178,13 @@ fn complain(exit_code: u8, message: Str) -> u8 {
 fn run_for_exit_code(options: Options, plan: Plan) -> u8 {
   run(options, plan) catch failure {
     return match failure {
-      job.CommandFailed(failed) => complain(command_failed, messages.for_command(failed))
+      commands.CommandFailed(failed) => complain(command_failed, messages.for_command(failed))
       ledger.Mistake(mistake) =>
         complain(command_failed, messages.for_mistake(mistake, plan.records.width()))
       command_headers.BadHeader(bad) => complain(command_failed, messages.for_header(bad))
       state.NoHeader(missing) => complain(command_failed, messages.for_no_header(missing))
-      job.OutputCutShort(output) => complain(command_failed, messages.for_output(output))
-      job.Interrupted(_) => complain(command_failed, "interrupted")
+      commands.OutputCutShort(output) => complain(command_failed, messages.for_output(output))
+      state.Interrupted(_) => complain(command_failed, "interrupted")
       inputs.BadInput(bad) =>
         complain(bad_usage_or_file, messages.for_input(bad, options.files.size > 1))
       OutIsInput(_) => complain(bad_usage_or_file, "--out is the input")

@@ -2,9 +2,9 @@
 import codec
 import ./columns { BadName }
 import ./command_headers { BadHeader }
+import ./commands { CommandFailed, OutputCutShort }
 import ./headers { Fault, Header }
 import ./inputs { BadInput }
-import ./job { CommandFailed, OutputCutShort }
 import ./keys
 import ./ledger { Mistake, Role }
 import ./state { NoHeader }

@@ -15,7 +15,10 @@ const max_batch_bytes = 256 << 10
 const batch_filled = tasks.Notify.new()
 const batch_taken = tasks.Notify.new()
 
+// A command's output ended before its header.
 pub data NoHeader { role: Role }
+
+pub data Interrupted {}
 
 pub data Outcome {
   router: Router,
@@ -255,13 +258,14 @@ fn State.finish(edit self, take cpu_times: List<Duration?>) -> Outcome {
   }
 }
 
-// Lets the children take what has been dealt, and waits until there's room for more. Returns false
-// if the task was canceled.
-pub fn wait_for_room() -> Bool {
+// Lets the children take what has been dealt, and waits until there's room for more.
+pub fn wait_for_room() {
   batch_filled.wake_all()
 
   // Reading a file never waits, so the other tasks have to be given their turn.
-  tasks.yield_now() and batch_taken.wait_until(forever, () => Job.has_room())
+  if not (tasks.yield_now() and batch_taken.wait_until(forever, () => Job.has_room())) {
+    fail Interrupted {}
+  }
 }
 
 // Returns false if the child's input has ended, or the task was canceled.
