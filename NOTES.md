@@ -33,7 +33,7 @@
 - Commands get only the standard three descriptors, so `3> log` doesn't reach them. What they write to standard error is passed through.
 - A command fails the run if a process of its own outlasts its shell by a second, or if it reads from the terminal. Under `stty tostop`, so does one that writes a warning there.
 - At the first failure, or at SIGHUP, SIGINT, SIGQUIT, SIGTERM or SIGXCPU, the commands and their processes get SIGTERM, and SIGKILL two seconds later. A command that failed is stopped first, and then the others.
-- If a command's tracker is killed, so is its shell. Each of its other processes gets SIGTERM once its parent has ended, and all get SIGKILL two seconds after the first. If one is still there after five more, the run says so and exits.
+- If a command's tracker is killed, so is its shell. Each of its other processes gets SIGTERM once its parent has ended, and all get SIGKILL two seconds after the first. If one is still there after five more, the run says so and exits. But after a signal, it ends within five seconds whatever is left.
 - Children that this program had from the start are spared. But a daemon that one of those leaves during the run can't be told from a command's, and is stopped too if a command ends by SIGKILL or can't be started.
 - If this program is killed, `--out`'s hidden temporary file stays.
 - `--out` can't be told from an input that comes through a pipe.

@@ -18,6 +18,7 @@ import ./report
 import ./router { ChildCount, RecordCount, max_children }
 import ./shell
 import ./state
+import ./stopping { time_after_signal }
 
 const command_failed: u8 = 1
 const bad_usage_or_file: u8 = 2
@@ -203,7 +204,7 @@ fn main() -> u8 {
   options = cli.read<Options>("samekey") catch e { return cli.report(e) }
   plan = options.plan() catch e { return cli.report(e) }
   (exit_code, received) =
-    sockets.until_signal(stop_signals, shell.grace + 3s, () => run_for_exit_code(options, plan))
+    sockets.until_signal(stop_signals, time_after_signal, () => run_for_exit_code(options, plan))
 
   // Shells expect a program to end by the signal that it received.
   if received is some(signal) { Signals.exit_with_signal(signal) }

@@ -102,7 +102,7 @@ pub fn for_command(failed: CommandFailed) -> Text {
     :exited(code) => "failed with exit code {code}"
     :killed(signal) => "was killed by signal {signal}"
     :needs_terminal => "tried to use the terminal"
-    :left_processes => "left processes running, which may have had more to print"
+    :left_stragglers => "left processes running, which may have had more to print"
     :unread_input => "exited before it had read all of its input"
     :interrupted => "was interrupted"
   }

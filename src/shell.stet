@@ -1,22 +1,16 @@
 // Runs one of the user's command lines, feeding it and draining it at the same time.
+// stopping.stet says what trackers, stragglers and orphans are.
 import exec
 import net
 import tasks
-import unix
-import ./orphans { Orphans }
-
-// How long a command has to clean up, between SIGTERM and SIGKILL.
-pub const grace = 2s
-
-// How long the other processes of a command may outlast its shell.
-const straggling_time = 1s
+import ./stopping { Orphans, grace, stop_command, stop_orphans, straggling_time }
 
 pub type Trouble =
   | not_started(Text)
   | exited(Int)
   | killed(Int)
   | needs_terminal
-  | left_processes
+  | left_stragglers
   | unread_input
   | interrupted
 
@@ -42,9 +36,9 @@ pub fn run<E>(
   claim after start returned _ { Exec.wait returned :exited(0) or exec.stop called }
   claim before exec.start(_, options) { options.group is :tree(_) }
 
-  // If its tracker may have been killed, what that leaves has come to this program, and is stopped.
+  // If its tracker may have been killed, any orphans have come to this program, and are stopped.
   claim before exec.start(_, _) { Orphans.adopt returned _ }
-  claim after exec.stop(_, _, _) returned :killed(9) { orphans.stop called }
+  claim after exec.stop(_, _, _) returned :killed(9) { stop_orphans called }
 
   // The child gets a copy of the read end. Ours shows afterward whether it left any input in the
   // pipe, which a successful write doesn't.
@@ -67,17 +61,12 @@ pub fn run<E>(
     },
   ) catch failure {
     // We haven't closed an unfinished input, so the child can't take a part of it for the whole.
-    if not is_tracked_to_end(exec.stop(child, :term, grace)) { orphans.stop(grace) }
+    stop_command(child)
     fail failure
   }
 
   :ok(user_micros, system_micros, _) = Exec.resource_usage(child) else return none
   1us * (user_micros + system_micros)
-}
-
-// Only SIGKILL ends a tracker early, and that looks the same as its ending the shell.
-fn is_tracked_to_end(end: exec.StopResult) -> Bool {
-  end is :exited(_) or (end is :killed(signal) and signal != unix.SignalKind.kill.number)
 }
 
 fn start(line: Str, variables: [exec.Variable], input: net.Conn) -> exec.Child {
@@ -86,9 +75,9 @@ fn start(line: Str, variables: [exec.Variable], input: net.Conn) -> exec.Child {
     output: :pipe,
     error: :inherit,
     env: variables,
-    // A tree takes in all that the command starts, and ends even if this program is killed.
+    // This gives the command its tracker.
     group: :tree(straggling_time),
-    // `exec.stop` comes too late for what outlasts the shell, so the tree gives that its time.
+    // `exec.stop` comes too late for a straggler, so the tracker gives it its grace.
     ends_group: :after(grace),
   }
 
@@ -99,7 +88,7 @@ fn start(line: Str, variables: [exec.Variable], input: net.Conn) -> exec.Child {
     :failed(cause) => {
       // The command may be running, if its tracker was killed before it could say so. With too many
       // files open it never got that far, and there'd be no way to look.
-      if cause is not :too_many { orphans.stop(grace) }
+      if cause is not :too_many { stop_orphans() }
       fail Trouble.not_started("{cause}")
     }
   }
@@ -134,7 +123,7 @@ fn wait_for_end(child: exec.Child) -> Trouble? {
   // if that was for using the terminal.
   Exec.defer_reaping(child, true)
   match Exec.wait(child) {
-    :exited(0) => if Exec.killed_leftovers(child) { :left_processes } else { none }
+    :exited(0) => if Exec.killed_leftovers(child) { :left_stragglers } else { none }
     :exited(code) => :exited(code)
     :killed(signal) => :killed(signal)
     :stopped(_) => :needs_terminal

@@ -12,7 +12,7 @@ test "tasks that stop orphans together all wait for the last, and spare the byst
   Orphans.adopt()
   began = Clock.monotonic()
   tasks.each_index(3, _ => {
-    stop(2s)
+    stop_orphans()
     expect running() == [10] and 2s <= Clock.monotonic() - began < 3s
   })
 
@@ -25,6 +25,6 @@ test "a listing that fails isn't taken for an empty one" {
   Orphans.adopt()
   Exec.orphans.push(Orphan { pid: 11, is_running: true })
   Exec.adopted.answer_next(:failed(:too_many))
-  stop(2s)
+  stop_orphans()
   expect running().is_empty()
 }
