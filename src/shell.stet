@@ -54,9 +54,7 @@ pub fn run<E>(
   _ = tasks.all(
     () => drain(output, handle_output),
     () => {
-      (trouble, wrote_everything) =
-        tasks.race(() => wait_for_end(child), () => feed(write_end, header, next_input))
-      if trouble is some(cause) { fail cause }
+      wrote_everything = feed_until_end(child, write_end, header, next_input)
       if not (wrote_everything and is_used_up(read_end)) { fail Trouble.unread_input }
     },
   ) catch failure {
@@ -94,7 +92,31 @@ fn start(line: Str, variables: [exec.Variable], input: net.Conn) -> exec.Child {
   }
 }
 
-// Returns once it's canceled, and says whether it had written all of the input by then.
+// Fails unless the command ends well. Returns whether all of its input had been written by then.
+fn feed_until_end(
+  child: exec.Child,
+  pipe: net.Conn,
+  header: [u8],
+  next_input: concurrent fn() -> List<u8>?,
+) -> Bool {
+  (trouble, wrote_everything) = tasks.all(
+    () => {
+      ending = wait_for_end(child)
+      tasks.cancel_siblings()  // Nobody is left to read the rest.
+      ending
+    },
+    () => {
+      is_whole = feed(pipe, header, next_input)
+      if not is_whole { tasks.cancel_siblings() }  // The command would wait for the rest.
+      is_whole
+    },
+  )
+
+  if trouble is some(cause) { fail cause }
+  wrote_everything
+}
+
+// Writes all of the input and closes the pipe. Returns false, and leaves it open, if it's stopped.
 fn feed(pipe: net.Conn, header: [u8], next_input: concurrent fn() -> List<u8>?) -> Bool {
   // The read end is open, so only a cancel can stop a write.
   if not header.is_empty() and Net.write(pipe, header) is not :sent { return false }
@@ -104,7 +126,6 @@ fn feed(pipe: net.Conn, header: [u8], next_input: concurrent fn() -> List<u8>?) 
 
   if tasks.is_canceled() { return false }
   Net.close(pipe)
-  _ = tasks.sleep(forever)
   true
 }
 
