@@ -3,70 +3,7 @@ import server/scenarios {
   CommandResult, check_all_or_nothing, read_file, run_command, start_command, write_file,
 }
 import sim
-
-// The stand-in reads lines such as "ann,3", and prints each key's values in the order that it got
-// them, as in "ann,3+1". The command "bracket" marks its results, and a few others misbehave.
-// After "headed", it insists on the header "name,n", and prints that or the command's last word.
-// After "any_header", it does the same without insisting.
-fn fake_shell() -> u8 {
-  [_, command_line] = Env.args() else panic("sh gets -c and a command line")
-  words = command_line.words().list()
-  is_headed = words[0] is "headed" | "any_header"
-  command = words[Int(is_headed)]
-  input = io.read_stdin() catch _ { return 1 }
-  if command == "fail" { return 3 }
-  if command == "silent" { return 0 }
-  if command == "cat" {
-    io.write_stdout(input) catch _ { return 1 }
-    return 0
-  }
-
-  if command is "monthly" | "merge" { return fake_monthly(input.utf8_lossy(), command == "merge") }
-
-  text = input.utf8_lossy()
-  lines = text.lines()
-  if is_headed {
-    if words[0] == "headed" and lines.first() != "name,n" { return 9 }
-    Console.print(words.get(2) else "name,n")
-  }
-
-  var values = Map<Text, List<Text>>()
-  for line in lines[Int(is_headed)..] {
-    (key, value) = line.cut(',')
-    values.get_or_insert(key, []).push(value else "")
-  }
-
-  if command is "forget" | "unended" { values.swap_remove("bob") }
-  if command == "invent" { values.put("zed", ["0"]) }
-  for key, list in values {
-    joined = list.join("+")
-    Console.print(if command == "bracket" { "{key},({joined})" } else { "{key},{joined}" })
-  }
-
-  if command == "unended" {
-    io.write_stdout("bob,no line feed") catch _ { return 1 }
-  }
-
-  if command == "quote" { Console.print("\"") }
-  if command == "repeat" { Console.print("ann,0") }
-  0
-}
-
-// The same for a table, with a key of two columns. It can be the summarizer or the combiner.
-fn fake_monthly(input: Str, is_combiner: Bool) -> u8 {
-  lines = input.lines()
-  if lines.first() != (if is_combiner { "who,when,all" } else { "n,when,who" }) { return 9 }
-  var values = Map<Text, List<Text>>()
-  for line in lines[1..] {
-    cells = line.split(',').list()
-    (who, value) = if is_combiner { (cells[0], cells[2]) } else { (cells[2], cells[0]) }
-    values.get_or_insert("{who},{cells[1]}", []).push(value)
-  }
-
-  Console.print("who,when,all")
-  for key, list in values { Console.print("{key},{list.join("+")}") }
-  0
-}
+import ./end_to_end/fake_shell { fake_shell, headed_join }
 
 fn with_tool(scene: fn()) {
   files: [(Str, [u8])] = [("in", "ann,1\nbob,2\nann,3\ncy,4\nbob,5")]
@@ -114,19 +51,19 @@ test "no input gives no results, and starts nothing" with scenarios {
 test "a summarizer that goes wrong leaves an error and no results" with scenarios {
   with_tool(() => {
     expect run_command("in -d, -j1 -r fail") == refusal(1, "summarizer 1 failed with exit code 3")
-    expect run_command("in -d, -j2 -r forget")
+    expect run_command("in -d, -j2 -r 'join --without bob'")
       == refusal(1, "summarizer 2 printed no result for the key \"bob\"")
-    expect run_command("in -d, -j1 -r repeat")
+    expect run_command("in -d, -j1 -r 'join --extra ann,0'")
       == refusal(1, "summarizer 1 printed a second result for the key \"ann\"")
-    expect run_command("in -d, -j1 -r invent")
+    expect run_command("in -d, -j1 -r 'join --extra zed,0'")
       == refusal(1, "summarizer 1 printed a result for the key \"zed\", which it wasn't given")
   })
 }
 
 test "a command's last line counts without a line feed" with scenarios {
   with_tool(() => {
-    expect run_command("in -q -d, -j1 -r unended")
-      == CommandResult { stdout: "ann,1+3\nbob,no line feed\ncy,4\n" }
+    expect run_command("in -q -d, -j1 -r 'join --unended'")
+      == CommandResult { stdout: "ann,1+3\nbob,2+5\ncy,4\n" }
   })
 }
 
@@ -142,7 +79,8 @@ test "a missing file or a bad option exits with 2" with scenarios {
 test "--out is replaced only by a run that succeeds" with scenarios {
   with_tool(() => {
     write_file("out", "old")
-    expect run_command("in -d, -r forget -o out").exit_code == 1 and read_file("out") == "old"
+    expect run_command("in -d, -r 'join --without bob' -o out").exit_code == 1
+      and read_file("out") == "old"
     expect run_command("in -q -d, -r join -o out") == CommandResult {}
     expect read_file("out") == "ann,1+3\nbob,2+5\ncy,4\n"
   })
@@ -171,7 +109,7 @@ test "a quote that's never closed is blamed on the input or the command that has
   with_tool(() => {
     expect run_command("--csv -r join", input: "ann,\"1\n")
       == refusal(2, "the input has a quote that's never closed")
-    expect run_command("in --csv -j1 -r quote")
+    expect run_command(`in --csv -j1 -r 'join --extra "'`)
       == refusal(1, "summarizer 1 printed a quote that it never closed")
   })
 }
@@ -244,7 +182,7 @@ const skewed = "bob,1\nbob,2\nann,3\nbob,4\nbob,5\n"
 
 test "only a split key passes through the combiner" with scenarios {
   with_tool(() => {
-    expect run_command("-d, -j2 --hot-after 2 -r join -c bracket", input: skewed).stdout
+    expect run_command("-d, -j2 --hot-after 2 -r join -c 'join --brackets'", input: skewed).stdout
       == "bob,(1+2+5+4)\nann,3\n"
   })
 }
@@ -267,7 +205,7 @@ test "a combiner that goes wrong leaves an error and no results" with scenarios 
     options = "-d, -j2 --hot-after 2 -r join"
     expect run_command("{options} -c fail", input: skewed)
       == refusal(1, "the combiner failed with exit code 3")
-    expect run_command("{options} -c forget", input: skewed)
+    expect run_command("{options} -c 'join --without bob'", input: skewed)
       == refusal(1, "the combiner printed no result for the key \"bob\"")
   })
 }
@@ -344,7 +282,7 @@ const headed = "name,n\n" + skewed
 
 test "the results come under one header, which counts nowhere in the report" with scenarios {
   with_tool(() => {
-    result = run_command("-d, -j2 --header -k name --result-key name -r 'headed join'", headed)
+    result = run_command("-d, -j2 --header -k name --result-key name -r '{headed_join()}'", headed)
     expect result.exit_code == 0 and result.stdout == "name,n\nbob,1+2+4+5\nann,3\n"
     expect result.stderr == run_command("-d, -j2 -r join", skewed).stderr
   })
@@ -352,7 +290,7 @@ test "the results come under one header, which counts nowhere in the report" wit
 
 test "the combiner gets the header too, and --out has summarizer 1's" with scenarios {
   with_tool(() => {
-    commands = `-r 'headed join' -c 'headed bracket "name",n'`
+    commands = "-r '{headed_join()}' -c '{headed_join(`"name",n`)} --brackets'"
     expect run_command("-q --csv -j2 --hot-after 2 --header -o out {commands}", headed)
       == CommandResult {}
     expect read_file("out") == "name,n\nbob,(1+2+5+4)\nann,3\n"
@@ -368,17 +306,17 @@ test "a header with no records starts nothing, and gives no output" with scenari
 
 test "a command's header that's missing, differs or lacks a name gives no results" with scenarios {
   with_tool(() => {
-    options = "-d, -j2 --hot-after 2 --header -r 'headed join'"
+    options = "-d, -j2 --hot-after 2 --header -r '{headed_join()}'"
     expect run_command("{options} -c silent", headed)
       == refusal(1, "the combiner printed no header")
     expect run_command("{options} -j1 -r silent", headed)
       == refusal(1, "summarizer 1 printed no header")
     swapped = `the combiner printed the header "n,name", but summarizer 1 printed "name,n"`
-    expect run_command("{options} -c 'headed join n,name'", headed)
+    expect run_command("{options} -c '{headed_join("n,name")}'", headed)
       == refusal(1, difference(swapped, 1, `"n"`, `"name"`))
     expect run_command("{options} -j1 --result-key Name", headed)
       == refusal(1, `summarizer 1's header has no column named "Name"`)
-    expect run_command("{options} --result-key name -c 'headed join name,name'", headed)
+    expect run_command("{options} --result-key name -c '{headed_join("name,name")}'", headed)
       == refusal(1, `the combiner's header has more than one column named "name"`)
   })
 }
@@ -391,7 +329,7 @@ test "each file has a header of its own, and the summarizers get only the first"
     write_file("b", "\u{feff}\"name\",n\r\nbob,2\nname,n\nann,3\n")
     files = "empty {each("", "bare")} a bare empty b -q --csv -j2 -k name"
     results = "ann,1+3\nbob,2\nname,n\n"
-    expect run_command("{files} --header -r 'headed join'")
+    expect run_command("{files} --header -r '{headed_join()}'")
       == CommandResult { stdout: "name,n\n{results}" }
     expect run_command("{files} --skip-header -r join") == CommandResult { stdout: results }
   })
@@ -410,7 +348,7 @@ test "with --header, a file with other names, more, fewer or another order is re
     message = "\"b\" has the header \"{line}\", but the first header was \"name,n\""
     write_file("a", "name,n\n{each("", "ann,1\n")}")
     write_file("b", "{line}\n{each("", "cy,3\n")}")
-    expect run_command("a b --csv --header -r 'headed join'")
+    expect run_command("a b --csv --header -r '{headed_join()}'")
       == refusal(2, difference(message, column, name, first_name))
   })
 }
@@ -540,7 +478,10 @@ fn one_monthly_copy(rows: [(Cell, Cell)]) -> Text {
   output
 }
 
-const monthly = "-d, --header -k who,2 --result-key 1,when --hot-after 2 -r monthly"
+const monthly = "-d, --header -k who,2 --result-key 1,when --hot-after 2"
+  + " -r 'join --reads n,when,who --key 3,2 --value 1 --prints who,when,all'"
+
+const merge = "'join --reads who,when,all --key 1,2 --value 3 --prints who,when,all'"
 
 test "a table's results are those of one copy" (drawn: List<(Cell, Cell)?>, jobs: FewChildren)
     with scenarios {
@@ -550,7 +491,7 @@ test "a table's results are those of one copy" (drawn: List<(Cell, Cell)?>, jobs
     whole = run_command("{monthly} -j{jobs}", input: table_for(rows))
     expect whole.exit_code == 0 and whole.stdout == one_monthly_copy(rows)
 
-    split = run_command("{monthly} -j{jobs} -c merge", input: table_for(rows))
+    split = run_command("{monthly} -j{jobs} -c {merge}", input: table_for(rows))
     expect split.exit_code == 0 and with_values_sorted(split.stdout) == one_monthly_copy(rows)
   })
 }
@@ -560,7 +501,7 @@ test "whatever fails, a table's results are right and under one header, or there
   input = "n,when,who\n0,jan,bob\n1,jan,bob\n2,jan,bob\n3,feb,bob\n4,jan,bob\n5,jan,ann\n"
   right = "who,when,all\nbob,jan,0+1+2+4\nbob,feb,3\nann,jan,5\n"
   with_tool(() => {
-    result = simulate(() => run_command("-q -j3 {monthly} -c merge", input))
+    result = simulate(() => run_command("-q -j3 {monthly} -c {merge}", input))
     expect_right_or_nothing(result, right)
   })
 }
@@ -576,7 +517,7 @@ test "several files give the results and the report of one with all of their rec
   customers = exports.flat_map(export => export.customers)
   header = if has_header { "name,n\n" } else { "" }
   commands = if has_header {
-    "--header -r 'headed join' -c 'headed join'"
+    "--header -r '{headed_join()}' -c '{headed_join()}'"
   } else {
     "-r join -c join"
   }
@@ -651,7 +592,7 @@ test "a message about two headers gives the first column that differs, with its 
     }
 
     commands = run_command(
-      "--csv -j2 --hot-after 2 --header -r 'headed join {other}' -c 'any_header join {header}'",
+      "--csv -j2 --hot-after 2 --header -r '{headed_join(other)}' -c 'join --prints {header}'",
       headed,
     )
     expect commands.exit_code == 1 and commands.stderr.ends_with(ending)
