@@ -381,26 +381,27 @@ test "--header can't go with --skip-header" with scenarios {
 type Customer = ann | bob | cy | dee
 type FewChildren = Int where 1 <= it <= 4
 
-// What one copy of the stand-in would print. Each record's value is its position.
-fn one_copy(customers: [Customer]) -> Text {
+// Each record's value is its position. A key of several fields has commas between them.
+fn input_for(keys: [Str]) -> Text {
+  var input = ""
+  for at, key in keys { input.add("{key},{at}\n") }
+  input
+}
+
+// What one copy of `join` would print for that input.
+fn one_copy(keys: [Str]) -> Text {
   var output = ""
-  for first, customer in customers {
-    if customers[..first].has(customer) { continue }
+  for first, key in keys {
+    if keys[..first].has(key) { continue }
     var values = List<Text>()
-    for at, other in customers {
-      if other == customer { values.push("{at}") }
+    for at, other in keys {
+      if other == key { values.push("{at}") }
     }
 
-    output.add("{customer.name},{values.join("+")}\n")
+    output.add("{key},{values.join("+")}\n")
   }
 
   output
-}
-
-fn input_for(customers: [Customer]) -> Text {
-  var input = ""
-  for at, customer in customers { input.add("{customer.name},{at}\n") }
-  input
 }
 
 // A split key's values may come in any order.
@@ -415,15 +416,20 @@ fn with_values_sorted(output: Str) -> Text {
   sorted
 }
 
+// A run has to give these results without a combiner, and the same but for their order with one.
+fn expect_results(options: Str, combiner: Str, input: Str, results: Str) {
+  whole = run_command(options, input)
+  expect whole.exit_code == 0 and whole.stdout == results
+
+  split = run_command("{options} -c {combiner}", input)
+  expect split.exit_code == 0 and with_values_sorted(split.stdout) == results
+}
+
 test "the results are those of one copy" (customers: List<Customer>, jobs: FewChildren)
     with scenarios {
+  keys = customers.map(customer => customer.name)
   with_tool(() => {
-    options = "-d, -j{jobs} --hot-after 2 -r join"
-    whole = run_command(options, input: input_for(customers))
-    expect whole.exit_code == 0 and whole.stdout == one_copy(customers)
-
-    split = run_command("{options} -c join", input: input_for(customers))
-    expect split.exit_code == 0 and with_values_sorted(split.stdout) == one_copy(customers)
+    expect_results("-d, -j{jobs} --hot-after 2 -r join", "join", input_for(keys), one_copy(keys))
   })
 }
 
@@ -439,7 +445,7 @@ fn expect_right_or_nothing(result: CommandResult, right: Str) {
 }
 
 test "whatever fails, and in whatever order, no result is ever wrong" with scenarios {
-  input = input_for([:bob, :bob, :bob, :ann, :bob, :cy, :bob, :ann])
+  input = input_for("bob bob bob ann bob cy bob ann".words().list())
   right = "bob,0+1+6+2+4\nann,3+7\ncy,5\n"
   with_tool(() => {
     result = simulate(() => run_command("-q -d, -j3 --hot-after 2 -r join -c join", input))
@@ -456,26 +462,9 @@ table Cell | text: Str {
   when     | "when"
 }
 
-// Each row's first value is its position.
-fn table_for(rows: [(Cell, Cell)]) -> Text {
-  var input = "n,when,who\n"
-  for at, (who, when) in rows { input.add("{at},{when.text},{who.text}\n") }
-  input
-}
-
-fn one_monthly_copy(rows: [(Cell, Cell)]) -> Text {
-  var output = if rows.is_empty() { "" } else { "who,when,all\n" }
-  for first, row in rows {
-    if rows[..first].has(row) { continue }
-    var values = List<Text>()
-    for at, other in rows {
-      if other == row { values.push("{at}") }
-    }
-
-    output.add("{row.0.text},{row.1.text},{values.join("+")}\n")
-  }
-
-  output
+// This puts a table's key last, and out of order.
+fn with_columns_reversed(input: Str) -> Text {
+  input.lines().map(line => "{line.split(',').list().reversed().join(",")}\n").join("")
 }
 
 const monthly = "-d, --header -k who,2 --result-key 1,when --hot-after 2"
@@ -487,13 +476,10 @@ test "a table's results are those of one copy" (drawn: List<(Cell, Cell)?>, jobs
     with scenarios {
   // One key is far commoner than the rest, so that it's often split.
   rows = drawn.map(row => row else (Cell.who, Cell.when))
-  with_tool(() => {
-    whole = run_command("{monthly} -j{jobs}", input: table_for(rows))
-    expect whole.exit_code == 0 and whole.stdout == one_monthly_copy(rows)
-
-    split = run_command("{monthly} -j{jobs} -c {merge}", input: table_for(rows))
-    expect split.exit_code == 0 and with_values_sorted(split.stdout) == one_monthly_copy(rows)
-  })
+  keys = rows.map(row => "{row.0.text},{row.1.text}")
+  input = with_columns_reversed("who,when,n\n" + input_for(keys))
+  results: Text = if keys.is_empty() { "" } else { "who,when,all\n" + one_copy(keys) }
+  with_tool(() => expect_results("{monthly} -j{jobs}", merge, input, results))
 }
 
 test "whatever fails, a table's results are right and under one header, or there are none"
@@ -514,7 +500,7 @@ test "several files give the results and the report of one with all of their rec
   has_header: Bool,
   jobs: FewChildren,
 ) with scenarios {
-  customers = exports.flat_map(export => export.customers)
+  keys = exports.flat_map(export => export.customers.map(customer => customer.name))
   header = if has_header { "name,n\n" } else { "" }
   commands = if has_header {
     "--header -r '{headed_join()}' -c '{headed_join()}'"
@@ -537,9 +523,9 @@ test "several files give the results and the report of one with all of their rec
 
     options = "-d, -j{jobs} --hot-after 2 {commands}"
     several = run_command(options + names)
-    expect several == run_command(options, input: header + input_for(customers))
+    expect several == run_command(options, input: header + input_for(keys))
     expect several.exit_code == 0
-    expect with_values_sorted(several.stdout.trim_prefix(header)) == one_copy(customers)
+    expect with_values_sorted(several.stdout.trim_prefix(header)) == one_copy(keys)
   })
 }
 
