@@ -335,7 +335,12 @@ test "each file has a header of its own, and the summarizers get only the first"
   })
 }
 
-test "with --header, a file with other names, more, fewer or another order is refused"
+// Each option that gives the files headers, with a summarizer that suits it.
+fn each_header_option() -> Text {
+  each("--header -r '{headed_join()}'", "--skip-header -r join")
+}
+
+test "a later header with other names, more, fewer or another order is refused, whatever the key"
     with scenarios {
   with_tool(() => {
     (line, column, name, first_name) = each(
@@ -344,29 +349,25 @@ test "with --header, a file with other names, more, fewer or another order is re
       ("name", 2, "missing", `"n"`),
       ("n,name", 1, `"n"`, `"name"`),
       ("bob,2", 1, `"bob"`, `"name"`),
+      ("Monday", 1, `"Monday"`, `"name"`),
     )
-    message = "\"b\" has the header \"{line}\", but the first header was \"name,n\""
+    key = if line.contains("name") { each("1", "name") } else { "1" }
+    options = "--csv -k {key} {each_header_option()}"
+    later = "{line}\n{each("", "cy,3\n")}"
     write_file("a", "name,n\n{each("", "ann,1\n")}")
-    write_file("b", "{line}\n{each("", "cy,3\n")}")
-    expect run_command("a b --csv --header -r '{headed_join()}'")
-      == refusal(2, difference(message, column, name, first_name))
+    write_file("b", later)
+    for (operand, whose) in [("b", "b"), ("-", "standard input")] {
+      message = "\"{whose}\" has the header \"{line}\", but the first header was \"name,n\""
+      expect run_command("a {operand} {options}", input: later)
+        == refusal(2, difference(message, column, name, first_name))
+    }
   })
 }
 
-test "with --skip-header, a later file needs the same names, however the key is chosen"
-    with scenarios {
+test "a later header that lacks a chosen name is refused for that" with scenarios {
   with_tool(() => {
     write_file("a", "name,n\nann,1\n")
-    options = "a - -q --csv --skip-header -r join"
-    (key, line, column, name, first_name) = each(
-      ("1", "Monday", 1, `"Monday"`, `"name"`),
-      ("name", "name,N", 2, `"N"`, `"n"`),
-      ("name", "n,name", 1, `"n"`, `"name"`),
-    )
-    message = "\"standard input\" has the header \"{line}\", but the first header was \"name,n\""
-    expect run_command("{options} -k {key}", input: "{line}\nann,2\n")
-      == refusal(2, difference(message, column, name, first_name))
-    expect run_command("{options} -k name", input: "who,n\nann,2\n")
+    expect run_command("a - --csv -k name {each_header_option()}", input: "who,n\nann,2\n")
       == refusal(2, `"standard input"'s header has no column named "name"`)
   })
 }
