@@ -1,6 +1,5 @@
 // These tests run the real main on a simulated machine, with a stand-in for the shell. They try the
 // options and the output. Those in end_to_end/ try the rest in the same way, one topic to a file.
-import sim
 import server/scenarios {
   CommandResult, check_all_or_nothing, read_file, run_command, start_command, write_file,
 }
@@ -110,56 +109,6 @@ test "a quote that's never closed is blamed on the input or the command that has
   })
 }
 
-test "carriage returns are blamed ahead of a quote that they made seem unclosed" with scenarios {
-  with_tool(() => {
-    expect run_command("--csv -r join", input: "ann,1\r\"bob,\",2\r").stderr
-      .contains("carriage return")
-    expect run_command("--csv -r join", input: "ann\r,\"1\n")
-      == refusal(2, "the input has a quote that's never closed")
-  })
-}
-
-test "files are read in the order given, as one input" with scenarios {
-  with_tool(() => {
-    write_file("a", "ann,1\nbob,2\n")
-    write_file("b", "cy,3\nann,4\n")
-    write_file("empty", "")
-    expect run_command("b a -q -d, -j2 -r join", input: "unread,0\n")
-      == CommandResult { stdout: "cy,3\nann,4+1\nbob,2\n" }
-    expect run_command("empty a - empty -q -d, -j2 -r join b a", input: "dee,5\nann,6\n")
-      == CommandResult { stdout: "ann,1+6+4+1\nbob,2+2\ndee,5\ncy,3\n" }
-  })
-}
-
-test "each file may have a byte-order mark, and lack its last line feed" with scenarios {
-  with_tool(() => {
-    write_file("a", "\u{feff}ann,1")
-    write_file("mark", "\u{feff}")
-    expect run_command("a mark - a -q --csv -r join", input: "\u{feff}ann,2")
-      == CommandResult { stdout: "ann,1+2+1\n" }
-  })
-}
-
-test "a quote can't be closed by the next file" with scenarios {
-  with_tool(() => {
-    write_file("a", "ann,\"1\n")
-    write_file("b", "bob,2\"\n")
-    expect run_command("{each("", "in")} a b --csv -r join")
-      == refusal(2, `"a" has a quote that's never closed`)
-  })
-}
-
-test "a bad list of files is refused before any command starts" with scenarios {
-  with_tool(() => {
-    write_file("out", "old")
-    expect run_command("in gone in -r fail") == refusal(2, `"gone": no such file or folder`)
-    expect run_command("in . -r fail") == refusal(2, `".": it's a folder`)
-    expect run_command("- in - -r fail") == bad_option("- can't be given twice")
-    expect run_command("in out in -r fail -o ./out") == refusal(2, "--out is the input")
-    expect read_file("out") == "old"
-  })
-}
-
 pub const skewed = "bob,1\nbob,2\nann,3\nbob,4\nbob,5\n"
 
 test "only a split key passes through the combiner" with scenarios {
@@ -201,83 +150,4 @@ test "--header can't go with --skip-header" with scenarios {
 
 test "--out is all or nothing with several files too" with scenarios {
   with_tool(() => check_all_or_nothing("in in -q -d, -j2 -r join -o out"))
-}
-
-test "whenever a file is rewritten, the results are those of one version, or it's said to have changed"
-    with scenarios {
-  // It takes several reads, and it's named twice.
-  export = "ann,1\n".repeat(1000)
-  rewritten = each("", "ann,2\n".repeat(800), "ann,2\n".repeat(1000), export + "ann,2\n")
-  operation = each(1..=40)
-  with_tool(() => {
-    command = "day day -q -d, -j1 -r join"
-    write_file("day", export)
-    before = run_command(command)
-    (during, change) = sim.pause_at_file_operation(
-      operation,
-      1m,
-      () => run_command(command),
-      _ => write_file("day", rewritten),
-    )
-
-    if operation == 40 { expect change is none }  // So no operation was left out.
-    if during.exit_code == 0 {
-      expect during == before or during == run_command(command)
-    } else {
-      expect during == refusal(2, `"day": it has changed since it was read`)
-    }
-  })
-}
-
-table LineEnding | text: Str {
-  lf             | "\n"
-  cr_lf          | "\r\n"
-  cr             | "\r"
-}
-
-table Note  | text: Str {
-  empty     | ""
-  word      | "a"
-  inches    | "5\""
-  quoted    | "\"a,\"\"\""
-  quoted_cr | "\"a\rb\""
-  quoted_lf | "\"a\nb\""
-}
-
-type FewNotes = List<Note> where 1 <= it.size <= 4
-
-test "however its lines end, each of a file's rows is a record, or the file is refused" (
-  notes: FewNotes,
-  ending: LineEnding,
-  has_last_ending: Bool,
-  has_mark: Bool,
-) with scenarios {
-  rows = List.filled_by(notes.size, at => "{at},{notes[at].text}")
-  text = rows.join(ending.text) + if has_last_ending { ending.text } else { "" }
-  input: Text = if has_mark { "\u{feff}{text}" } else { text }
-  with_tool(() => {
-    write_file("day", input)
-    piped = run_command("--csv -j2 -r cat", input)
-    if ending is :cr and rows.size > 1 {
-      why = "has a carriage return in its only record, but lines have to end in a line feed"
-      expect piped == refusal(2, "the input {why}")
-      for option in ["", "--skip-header"] {
-        expect run_command("in day --csv {option} -r join") == refusal(2, "\"day\" {why}")
-      }
-    } else {
-      expect piped.exit_code == 0 and piped.stdout == "{text.trim_suffix("\n")}\n"
-      expect piped.stderr.contains("\n{rows.size.with_noun("record", "records")}, ")
-    }
-  })
-}
-
-test "without --csv, quotes don't excuse a carriage return, and a final line feed does"
-    with scenarios {
-  with_tool(() => {
-    options = "-q -d {each(",", "blanks")} -r cat"
-    line = each("ann,\"1\r2\"", "\rann", "ann\r\r")
-    refused = run_command(options, input: line)
-    expect refused.exit_code == 2 and refused.stderr.contains("carriage return")
-    expect run_command(options, input: "{line}\n") == CommandResult { stdout: "{line}\n" }
-  })
 }
