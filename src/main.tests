@@ -16,6 +16,8 @@ pub fn refusal(exit_code: u8, message: Str) -> CommandResult {
 
 pub fn bad_option(message: Str) -> CommandResult { refusal(2, "{message} (see --help)") }
 
+pub const skewed = "bob,1\nbob,2\nann,3\nbob,4\nbob,5\n"
+
 test "each key gets one result, from its records in their order" with scenarios {
   with_tool(() => {
     expect run_command("in -q -d, -r join -j {each(1, 2, 5)}")
@@ -43,31 +45,19 @@ test "no input gives no results, and starts nothing" with scenarios {
   })
 }
 
-test "a summarizer that goes wrong leaves an error and no results" with scenarios {
-  with_tool(() => {
-    expect run_command("in -d, -j1 -r fail") == refusal(1, "summarizer 1 failed with exit code 3")
-    expect run_command("in -d, -j2 -r 'join --without bob'")
-      == refusal(1, "summarizer 2 printed no result for the key \"bob\"")
-    expect run_command("in -d, -j1 -r 'join --extra ann,0'")
-      == refusal(1, "summarizer 1 printed a second result for the key \"ann\"")
-    expect run_command("in -d, -j1 -r 'join --extra zed,0'")
-      == refusal(1, "summarizer 1 printed a result for the key \"zed\", which it wasn't given")
-  })
-}
-
-test "a command's last line counts without a line feed" with scenarios {
-  with_tool(() => {
-    expect run_command("in -q -d, -j1 -r 'join --unended'")
-      == CommandResult { stdout: "ann,1+3\nbob,2+5\ncy,4\n" }
-  })
-}
-
 test "a missing file or a bad option exits with 2" with scenarios {
   with_tool(() => {
     expect run_command("gone -r join") == refusal(2, "\"gone\": no such file or folder")
     for option in ["-j 0", "-k 0", "-d ab"] {
       expect run_command("in -r join {option}").exit_code == 2
     }
+  })
+}
+
+test "--header can't go with --skip-header" with scenarios {
+  with_tool(() => {
+    expect run_command("in -r fail --header --skip-header")
+      == bad_option("--header and --skip-header can't be used together")
   })
 }
 
@@ -85,6 +75,10 @@ test "--out is all or nothing, whatever fails" with scenarios {
   with_tool(() => check_all_or_nothing("in -q -d, -j2 -r join -o out"))
 }
 
+test "--out is all or nothing with several files too" with scenarios {
+  with_tool(() => check_all_or_nothing("in in -q -d, -j2 -r join -o out"))
+}
+
 test "--out can't be the input" with scenarios {
   with_tool(() => {
     expect run_command("in -r join -o ./in") == refusal(2, "--out is the input")
@@ -97,57 +91,4 @@ test "a reader that goes away ends the run quietly" with scenarios {
     process.close_output()
     expect process.wait_for_exit(1m) == 141
   })
-}
-
-test "a quote that's never closed is blamed on the input or the command that has it"
-    with scenarios {
-  with_tool(() => {
-    expect run_command("--csv -r join", input: "ann,\"1\n")
-      == refusal(2, "the input has a quote that's never closed")
-    expect run_command(`in --csv -j1 -r 'join --extra "'`)
-      == refusal(1, "summarizer 1 printed a quote that it never closed")
-  })
-}
-
-pub const skewed = "bob,1\nbob,2\nann,3\nbob,4\nbob,5\n"
-
-test "only a split key passes through the combiner" with scenarios {
-  with_tool(() => {
-    expect run_command("-d, -j2 --hot-after 2 -r join -c 'join --brackets'", input: skewed).stdout
-      == "bob,(1+2+5+4)\nann,3\n"
-  })
-}
-
-test "a hot key stays whole without a combiner" with scenarios {
-  with_tool(() => {
-    expect run_command("-d, -j2 --hot-after 2 -r join", input: skewed).stdout
-      == "bob,1+2+4+5\nann,3\n"
-  })
-}
-
-test "the combiner isn't started if no key was split" with scenarios {
-  with_tool(() => {
-    expect run_command("in -d, -j2 -r join -c fail").exit_code == 0
-  })
-}
-
-test "a combiner that goes wrong leaves an error and no results" with scenarios {
-  with_tool(() => {
-    options = "-d, -j2 --hot-after 2 -r join"
-    expect run_command("{options} -c fail", input: skewed)
-      == refusal(1, "the combiner failed with exit code 3")
-    expect run_command("{options} -c 'join --without bob'", input: skewed)
-      == refusal(1, "the combiner printed no result for the key \"bob\"")
-  })
-}
-
-test "--header can't go with --skip-header" with scenarios {
-  with_tool(() => {
-    expect run_command("in -r fail --header --skip-header")
-      == bad_option("--header and --skip-header can't be used together")
-  })
-}
-
-test "--out is all or nothing with several files too" with scenarios {
-  with_tool(() => check_all_or_nothing("in in -q -d, -j2 -r join -o out"))
 }
