@@ -3,22 +3,12 @@
 set -eu
 . "$(dirname "$0")/helpers.sh"
 
-cat > total.awk <<'END'
-BEGIN { FS = OFS = "," }
-{ sum[$1] += $2 }
-END { for (key in sum) print key, sum[key] }
-END
-cat > trail.awk <<'END'
-BEGIN { FS = OFS = "," }
-{ seen[$1] = seen[$1] $2 }
-END { for (key in seen) print key, seen[key], "child" ENVIRON["SAMEKEY_CHILD"] }
-END
+write_trail ,
 cat > parts.awk <<'END'
 BEGIN { FS = OFS = "," }
 { sum[$1] += $2; parts[$1] += 1 }
 END { for (key in sum) print key, sum[key], parts[key] " parts" }
 END
-total='awk -f total.awk'
 
 printf 'acme,1\nbo,10\nacme,2\n' > jan-01.csv
 printf 'cy,100\nacme,4\n' > jan-02.csv

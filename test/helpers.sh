@@ -1,5 +1,18 @@
 # What the scripts share. With no #! line, it isn't run as a test.
 
+# Totals the second field of each record by the first.
+total='awk -F, -v OFS=, "{ sum[\$1] += \$2 } END { for (key in sum) print key, sum[key] }"'
+
+# Takes a delimiter, and writes trail.awk. That prints each key's values in the order that it got
+# them, and which child it is.
+write_trail() {
+  cat > trail.awk <<END
+BEGIN { FS = OFS = "$1" }
+{ seen[\$1] = seen[\$1] \$2 }
+END { for (key in seen) print key, seen[key], "child" ENVIRON["SAMEKEY_CHILD"] }
+END
+}
+
 fail() { echo "$*"; exit 1; }
 
 # Takes the exit code, the output as a format for printf, a part of standard error, and arguments.

@@ -1,12 +1,12 @@
 #!/bin/sh
 # Runs the built program, $PROGRAM, on a long input and with the most children that it allows.
 set -eu
+. "$(dirname "$0")/helpers.sh"
 
 # 10 million records, over 300 MB, half of them for one customer.
 awk 'BEGIN {
   for (i = 0; i < 100000; i++) print (i % 2 ? "big" : "c" i % 1000) ",1,some words that pad it out"
 }' > block
-total='awk -F, -v OFS=, "{ sum[\$1] += \$2 } END { for (key in sum) print key, sum[key] }"'
 
 # The children are slow to start reading, so the program has to wait instead of hoarding.
 mkfifo input
@@ -17,7 +17,7 @@ for _ in $(seq 100); do cat block; done >&3
 peak_kb=$(awk '/^VmHWM/ { print $2 }' "/proc/$run/status")
 exec 3>&-
 wait "$run"
-[ "$peak_kb" -lt 100000 ] || { echo "it took $peak_kb KB"; exit 1; }
+[ "$peak_kb" -lt 100000 ] || fail "it took $peak_kb KB"
 grep -qx big,5000000 out
 test "$(grep -cx 'c[0-9]*,10000' out)" = 500
 test "$(wc -l < out)" = 501

@@ -3,7 +3,6 @@
 set -eu
 . "$(dirname "$0")/helpers.sh"
 
-total='awk -F, -v OFS=, "{ sum[\$1] += \$2 } END { for (key in sum) print key, sum[key] }"'
 awk 'BEGIN { for (i = 0; i < 200000; i++) print "c" (i * i) % 997 "," i % 100 }' > sales
 sh -c "$total" < sales | sort > expected
 
@@ -39,11 +38,7 @@ test "$(grep -c ' 25.0% ' report)" = 4
 grep -qF 'split key "big": 100,000 records (50.0%) over 4 children' report
 
 # Without one, a hot key stays on its child, in order, and the report names it.
-cat > trail.awk <<'END'
-BEGIN { FS = OFS = "\t" }
-{ seen[$1] = seen[$1] $2 }
-END { for (key in seen) print key, seen[key], "child" ENVIRON["SAMEKEY_CHILD"] }
-END
+write_trail '\t'
 printf 'acme\ta\nacme\tb\nbo\tc\nacme\td\nacme\te\nacme\tf\n' |
   check 0 'acme\tabdef\tchild1\nbo\tc\tchild2\n' 'hot key "acme": 5 records' \
     -j 2 --hot-after 2 -r 'awk -f trail.awk'

@@ -10,11 +10,11 @@ printf 'ab,c\na,bc\n"a,b",c\na,"b,c"\nc,ab\n,abc\nabc,\n' | check 0 \
 
 # Being hot, and being split, go by the whole key.
 printf 'jan,acme,1\nfeb,acme,100\njan,acme,2\njan,acme,4\njan,acme,8\njan,acme,16\n' > sales
-total='awk -F, -v OFS=, "{ sum[\$1 FS \$2] += \$3 } END { for (key in sum) print key, sum[key] }"'
+by_two='awk -F, -v OFS=, "{ sum[\$1 FS \$2] += \$3 } END { for (key in sum) print key, sum[key] }"'
 check 0 'jan,acme,31\nfeb,acme,100\n' 'hot key "jan", "acme": 5 records' \
-  sales -d, -j2 --hot-after 2 -k 1,2 -r "$total"
+  sales -d, -j2 --hot-after 2 -k 1,2 -r "$by_two"
 check 0 'jan,acme,31\nfeb,acme,100\n' 'split key "jan", "acme": 5 records' \
-  sales -d, -j2 --hot-after 2 -k 1,2 -r "$total" -c "$total"
+  sales -d, -j2 --hot-after 2 -k 1,2 -r "$by_two" -c "$by_two"
 
 # A list may mix names and numbers, and a field that's missing is empty.
 printf '  host bytes  status\nweb 10 200\ndb 5 200\nweb\t1   200\nweb 3 404\nweb 20\nweb 2\n' |
