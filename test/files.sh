@@ -107,9 +107,7 @@ test "$(timeout 60 sh -c 'echo acme,1 > one; cat saved' | paste -sd ' ')" = 'acm
 wait $!
 
 # A command that fails ends the run, though the next pipe has no writer yet.
-code=0
-timeout 60 "$PROGRAM" a.csv one --csv -r 'sleep 0.2; exit 9' 2> err || code=$?
-[ "$code" = 1 ] || fail "waiting for a pipe, it gave $code: $(cat err)"
+check 1 '' 'exit code 9' a.csv one --csv -r 'sleep 0.2; exit 9'
 
 # Runs a command line once the run has begun, and before the turn of any file after the pipe `one`.
 meanwhile() {

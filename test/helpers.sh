@@ -15,15 +15,23 @@ END
 
 fail() { echo "$*"; exit 1; }
 
-# Takes the exit code, the output as a format for printf, a part of standard error, and arguments.
-check() {
+# Takes the exit code, the output as a format for printf, a part of standard error, and a command
+# that has to give those. What it printed is left in the files out and err.
+check_command() {
   want_code=$1 want_output=$2 want_error=$3
   shift 3
   code=0
-  "$PROGRAM" "$@" > out 2> err || code=$?
-  [ "$code" = "$want_code" ] || fail "$*: it gave $code: $(cat err)"
-  printf "$want_output" | cmp - out || fail "$*: it printed $(cat out)"
-  grep -qF -- "$want_error" err || fail "$*: it said $(cat err)"
+  "$@" > out 2> err || code=$?
+  [ "$code" = "$want_code" ] || fail "$*: it gave $code: $(tail -c 1000 err)"
+  printf "$want_output" | cmp - out || fail "$*: it printed $(head -c 1000 out)"
+  [ -z "$want_error" ] || grep -qF -- "$want_error" err || fail "$*: it said $(tail -c 1000 err)"
+}
+
+# The same, but it takes the program's arguments in place of a command, and ends a run that jams.
+check() {
+  want_code=$1 want_output=$2 want_error=$3
+  shift 3
+  check_command "$want_code" "$want_output" "$want_error" timeout 60 "$PROGRAM" "$@"
 }
 
 # Waits up to 30 seconds for a command to succeed.

@@ -2,6 +2,7 @@
 # Tries the built program, $PROGRAM, with commands that read and print far more than a pipe holds,
 # in each order. A run that jams is ended by `timeout`.
 set -eu
+. "$(dirname "$0")/helpers.sh"
 
 # Each record takes 128 KB. The keys a, b and c are each the commonest in turn, so all are split.
 awk 'BEGIN {
@@ -11,24 +12,21 @@ awk 'BEGIN {
 uniq wide > expected
 sed p expected > all_subtotals
 
-check() {
-  timeout 60 "$PROGRAM" wide -q -d, -j2 --hot-after 2 -r "$1" -c "$2" > out 2> err ||
-    { echo "-r '$1' -c '$2' gave $?: $(tail -c 200 err)"; exit 1; }
-  cmp expected out
-}
+# Takes a summarizer and a combiner, which have to give the expected results.
+runs_through() { check 0 "$(cat expected)\n" '' wide -q -d, -j2 --hot-after 2 -r "$1" -c "$2"; }
 
 # The combiner prints as it reads, after it has read everything, or before it reads anything.
 for combiner in 'tee got | uniq' 'cat > got; uniq got' 'cat expected; cat > got'; do
   rm -f got
-  check uniq "$combiner"
+  runs_through uniq "$combiner"
   cmp all_subtotals got
 done
 
 # A summarizer may also print only after it has read everything.
-check 'tac | uniq' uniq
+runs_through 'tac | uniq' uniq
 
 # Both commands may print as much to standard error, and all of it is passed on.
-check 'head -c 1000000 /dev/zero >&2; uniq' 'head -c 1000000 /dev/zero >&2; uniq'
+runs_through 'head -c 1000000 /dev/zero >&2; uniq' 'head -c 1000000 /dev/zero >&2; uniq'
 test "$(wc -c < err)" = 3000000
 
 # A header may be more than a pipe or a batch holds. Each command prints it as it reads, or only
@@ -44,4 +42,4 @@ done
 
 # A summarizer may print before it reads too, though only for a key that it has been dealt.
 sed -i '/^a/!d' wide expected
-check 'cat expected; cat > /dev/null' uniq
+runs_through 'cat expected; cat > /dev/null' uniq

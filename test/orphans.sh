@@ -40,10 +40,9 @@ END
     set -- -j2 --hot-after 1 -r uniq -c "$command"
   fi
 
-  code=0
-  printf 'a\na\n' | timeout 60 sh -c 'echo $$ > run; exec "$PROGRAM" "$@"' sh "$@" > out 2> err ||
-    code=$?
-  [ "$code" = "$want" ] && [ ! -s out ] || fail "$name: it gave $code: $(cat err)"
+  printf 'a\na\n' |
+    check_command "$want" '' '' timeout 60 sh -c 'echo $$ > run; exec "$PROGRAM" "$@"' sh "$@" ||
+    fail "$name"
   has_ended pid && has_ended inner || fail "$name: a process outlived the run"
   [ -e cleaned ] || fail "$name: the worker wasn't stopped gently"
 }
@@ -59,15 +58,13 @@ trap 'echo >> terms.$SAMEKEY_CHILD' TERM
 echo $! > reader.$SAMEKEY_CHILD; echo $$ > pid.$SAMEKEY_CHILD
 for _ in $(seq 200); do sleep 0.1; done
 END
-  timeout 60 "$PROGRAM" input -j8 -r 'echo $PPID >> trackers; exec 3<&0; sh worker & wait' \
-    2> err &
+  check 1 '' '' input -j8 -r 'echo $PPID >> trackers; exec 3<&0; sh worker & wait' &
   exec 4> input
   seq 8 >&4
   for child in $(seq 8); do eventually test -s "pid.$child"; done
   kill -9 $(cat trackers)
-  code=0
-  wait $! || code=$?
-  [ "$code" = 1 ] && [ ! -e saw_end ] || fail "all at once: it gave $code: $(cat err; ls)"
+  wait $!
+  [ ! -e saw_end ] || fail "all at once: a command saw its input end"
   for child in $(seq 8); do
     has_ended "pid.$child" && has_ended "reader.$child" || fail "all at once: $child outlived the run"
     [ "$(wc -l < "terms.$child")" = 1 ] || fail "all at once: $child didn't get one SIGTERM"
@@ -77,10 +74,9 @@ END
 # A process that this program had from the start, as from bash's `2> >(tee log)`, is left alone.
 with_a_bystander() {
   cd "$(mktemp -d -p .)"
-  code=0
-  echo a | sh -c 'sleep 20 & echo $! > bystander; exec "$PROGRAM" -r "$0"' \
-    'sleep 20 & echo $! > pid; kill -9 $PPID; wait' 2> err || code=$?
-  [ "$code" = 1 ] && has_ended pid || fail "with a bystander, it gave $code: $(cat err)"
+  echo a | check_command 1 '' '' sh -c 'sleep 20 & echo $! > bystander; exec "$PROGRAM" -r "$0"' \
+    'sleep 20 & echo $! > pid; kill -9 $PPID; wait'
+  has_ended pid || fail "with a bystander, a process outlived the run"
   ! has_ended bystander || fail "a bystander was stopped"
   kill "$(cat bystander)"
 }

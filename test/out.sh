@@ -26,12 +26,9 @@ dash_among_others() { samekey original - original "$@" < records; }
 for way in by_name by_link by_descriptor by_device by_dash redirected after_header after_all \
   also_for_writing among_others dash_among_others
 do
-  for out in records "$PWD/records" link twin; do
-    code=0
-    "$way" -o "$out" 2> err || code=$?
-    cmp original records && cmp original twin || fail "$way, -o $out: the input was changed"
-    [ "$code" = 2 ] && grep -qF -- '--out is the input' err ||
-      fail "$way, -o $out: it gave $code: $(cat err)"
+  for name in records "$PWD/records" link twin; do
+    check_command 2 '' '--out is the input' "$way" -o "$name"
+    cmp original records && cmp original twin || fail "$way, -o $name: the input was changed"
   done
 
   # Any other file may be replaced, even one with the same contents.

@@ -56,9 +56,6 @@ test "$(awk '{ print $1, $2 }' out | paste -sd ' ')" = "2 ann 1 bob"
 printf '"Lee, Ann","two\nlines"\r\n"Lee, Bob",1\r\n' > quoted
 "$PROGRAM" quoted -q --csv -j2 -r cat | cmp quoted -
 
-# The results can't replace the input, even if that's redirected.
-code=0
-"$PROGRAM" -r cat -o numbers < numbers 2> err || code=$?
-test "$code" = 2
+# Long results are saved whole.
 "$PROGRAM" -q -r cat -o out < numbers
 cmp numbers out

@@ -9,10 +9,8 @@ abandoned() {
   name="$1, $2, $3"
   cd "$(mktemp -d -p .)"
   echo "trap '$1' TERM; echo \$\$ > pid; for _ in \$(seq 1000); do sleep 0.1; done" > worker
-  code=0
-  echo a | timeout 60 "$PROGRAM" \
-    -r "cat; $2 sh worker & until [ -s pid ]; do sleep 0.1; done; $3" > out 2> err || code=$?
-  [ "$code" = 1 ] && [ ! -s out ] && grep -qF -- "$4" err || fail "$name: it gave $code: $(cat err)"
+  echo a | check 1 '' "$4" -r "cat; $2 sh worker & until [ -s pid ]; do sleep 0.1; done; $3" ||
+    fail "$name"
   has_ended pid || fail "$name: the worker outlived the run"
   [ -e cleaned ] || fail "$name: the worker wasn't stopped gently"
 }
