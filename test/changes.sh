@@ -20,16 +20,6 @@ yes acme,1 | head -1000000 > big.csv
 echo acme,5 > late.csv
 check 2 '' "$changed" big.csv - --csv -r ": > late.csv; $total" < late.csv
 
-# Each way of giving the file data.csv to the program, and what a message calls it then.
-by_name() { name=data.csv; run data.csv; }
-by_link() { name=link; ln -s data.csv link; run link; }
-by_descriptor() { name=/dev/fd/4; run /dev/fd/4 4< data.csv; }
-by_device() { name=/dev/stdin; run /dev/stdin < data.csv; }
-redirected() { name='standard input'; run - < data.csv; }
-also_for_writing() { name='standard input'; run - <> data.csv; }
-after_a_line() { name='standard input'; { read -r _; whole=acme,299999; run -; } < data.csv; }
-ways='by_name by_link by_descriptor by_device redirected also_for_writing after_a_line'
-
 # Each changes its size, its time or both. Some leave what would be an error of another kind.
 grow() { echo 'echo acme,1 >> data.csv'; }
 grow_in_no_time() { echo 'echo acme,1 >> data.csv; touch -r original data.csv'; }
@@ -42,65 +32,73 @@ new_time() { echo 'touch data.csv'; }
 older_time() { echo 'touch -d 1999-01-01 data.csv'; }
 changes='grow grow_in_no_time shrink empty overwrite other_keys open_quote new_time older_time'
 
-# Takes a way, a moment and a command line that changes the file. It works in a new folder, and
-# leaves the exit code in $code.
-try() {
-  case_name=$* moment=$2 change=$3 whole=acme,300000
-  cd "$(mktemp -d -p "$top")"
+# Runs a command line in the pipe's turn. The program opens it only then, and doesn't go on until
+# its writer has ended.
+at_the_pipe() { timeout 60 sh -c "exec 3> pipe; $1" & }
+
+# Takes a way of giving data.csv to the program, a moment, a command line that changes the file
+# then, and what the program has to say about the file. With no message, it has to total it all.
+# It runs in a subshell and a new folder, so nothing lasts from one try to the next.
+try() (
+  way=$1 moment=$2 change=$3 message=${4-}
+  cd "$(mktemp -d -p .)"
   cp -p ../original .
   cp -p original data.csv
   mkfifo pipe
-  "$1"
-  wait
-}
 
-# The program opens the pipe only in its turn, and doesn't go on until its writer has ended.
-run() {
-  summarizer=$total
-  case $moment in
-    before_its_turn) set -- pipe "$@" ;;
-    while_read) summarizer="$change; $total" ;;
-    once_read) set -- "$@" pipe ;;
+  records=300000
+  case $way in
+    by_name) operand=data.csv ;;
+    by_link) operand=link; ln -s data.csv link ;;
+    by_descriptor) operand=/dev/fd/4; exec 4< data.csv ;;
+    by_device) operand=/dev/stdin; exec < data.csv ;;
+    redirected) operand=-; exec < data.csv ;;
+    also_for_writing) operand=-; exec <> data.csv ;;
+    after_a_line) operand=- records=299999; exec < data.csv; read -r _ ;;
   esac
-  [ "$moment" = while_read ] || timeout 60 sh -c "exec 3> pipe; $change" &
-  code=0
-  timeout 60 "$PROGRAM" "$@" -q --csv -j1 -r "$summarizer" > out 2> err || code=$?
-}
 
-is_refused() {
-  [ "$code" = 2 ] && [ ! -s out ] && grep -qF "\"$name\": it has changed" err ||
-    fail "$case_name: it gave $code: $(head -3 out err)"
+  case $moment in
+    before_its_turn) at_the_pipe "$change"; set -- pipe "$operand" -r "$total" ;;
+    while_read) set -- "$operand" -r "$change; $total" ;;
+    once_read) at_the_pipe "$change"; set -- "$operand" pipe -r "$total" ;;
+  esac
+
+  if [ "$operand" = - ]; then name='standard input'; else name=$operand; fi
+  if [ -n "$message" ]; then
+    set -- 2 '' "\"$name\": $message" "$@"
+  else
+    set -- 0 "acme,$records\n" '' "$@"
+  fi
+
+  (check "$@" -q --csv -j1) || fail "$way, $moment: $change"
+  wait
   rm -r "$PWD"
-}
+)
 
-is_whole() {
-  [ "$code" = 0 ] && [ "$(cat out)" = "$whole" ] ||
-    fail "$case_name: it gave $code: $(head -3 out err)"
-  rm -r "$PWD"
-}
-
-top=$PWD
 yes acme,1 | head -300000 > original
 touch -d 2020-01-01 original
-for way in $ways; do
+for way in by_name by_link by_descriptor by_device redirected also_for_writing after_a_line; do
   for how in $changes; do
-    try "$way" before_its_turn "$($how)"; is_refused
-    try "$way" while_read "$($how)"; is_refused
-    try "$way" once_read "$($how)"; is_whole
+    try "$way" before_its_turn "$($how)" 'it has changed'
+    try "$way" while_read "$($how)" 'it has changed'
+    try "$way" once_read "$($how)"
   done
 
   # None of these changes the size or the time of the file that's being read.
   for harmless in true 'chmod 400 data.csv' 'rm data.csv' 'mv data.csv old.csv' \
     'echo acme,2 > new.csv; mv new.csv data.csv'
   do
-    try "$way" while_read "$harmless"; is_whole
+    try "$way" while_read "$harmless"
   done
 done
 
-try by_name before_its_turn 'yes acme,2 | head -400000 > new.csv; mv new.csv data.csv'; is_refused
+# A named file isn't open before its turn, so it can also be replaced or removed.
+try by_name before_its_turn 'yes acme,2 | head -400000 > new.csv; mv new.csv data.csv' \
+  'it has changed'
+try by_name before_its_turn 'echo acme,1 > data.csv' 'it has changed'
+try by_name before_its_turn 'rm data.csv' 'no such file'
 
 # A file in /proc may have a new time whenever it's looked up, and a pipe has one after each write.
-cd "$top"
 mkfifo pipe
 timeout 60 sh -c 'exec > pipe; echo a; sleep 0.1; echo b' &
 "$PROGRAM" pipe /proc/net/dev - /dev/null -q -r uniq < /proc/version > out

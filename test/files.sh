@@ -109,18 +109,6 @@ wait $!
 # A command that fails ends the run, though the next pipe has no writer yet.
 check 1 '' 'exit code 9' a.csv one --csv -r 'sleep 0.2; exit 9'
 
-# Runs a command line once the run has begun, and before the turn of any file after the pipe `one`.
-meanwhile() {
-  printf 'acme,1\nacme,2\n' > late.csv
-  timeout 60 sh -c "exec 3> one; $1" &
-}
-
-for change in 'rm late.csv' 'echo acme,1 > late.csv' 'echo acme,4 >> late.csv'; do
-  meanwhile "$change"
-  check 2 '' late.csv one late.csv --csv -r "$total"
-done
-wait
-
 # Ten years of daily files, each with a header, are read in order under the usual limit.
 mkdir days
 awk 'BEGIN {
