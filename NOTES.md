@@ -17,7 +17,7 @@
 - A key's fields, and a header's names, are compared byte for byte, after each has lost a final carriage return and then its CSV quotes. So a carriage return inside quotes stays.
 - A field that a record lacks is empty, and a blank line is a record that lacks them all.
 - With `--csv`, a quote is special only in a field that begins with one, and never under `-d blanks`.
-- Under `-d blanks`, those at the start of a record don't make a field, and a carriage return that stands alone at the end of a header isn't a name.
+- Under `-d blanks`, any blanks at the start of a record don't make a field, and a carriage return that stands alone at the end of a header isn't a name.
 - An empty name counts, so `a,b,` and `a,b` are different headers. A name that isn't chosen may be repeated.
 - A name in `--key` or `--result-key` is taken as it's typed, with any quotes, spaces or sign, so `+1` is a name.
 - A file that's empty, or has only a byte-order mark, needs no header. One that has only a header still has to agree with the others.
@@ -25,18 +25,16 @@
 ### Files
 - A folder, or a file that can't be opened, is refused before any command starts. A pipe or a device isn't opened until its turn.
 - A change to a file is noticed when it's next read, so one that comes before its turn is reported only then. A named file that's gone by its turn fails the run as missing, and one that was replaced is judged by its size and time.
+- `--out` isn't refused for being an input if that input comes through a pipe, since it can't be seen there.
 - If the reader of standard output goes away, the exit code is 141, with no message.
 
 ### Commands
-- New keys go to the children in turn, so the same input and options always give the same routing.
+- The same input and options always give the same routing.
 - A child starts at its first record. With fewer keys than children, some may never start.
 - Commands get only the standard three descriptors, so `3> log` doesn't reach them. What they write to standard error is passed through.
-- A command fails the run if a process of its own outlasts its shell by a second, or if it reads from the terminal. Under `stty tostop`, so does one that writes a warning there.
-- At the first failure, or at SIGHUP, SIGINT, SIGQUIT, SIGTERM or SIGXCPU, the commands and their processes get SIGTERM, and SIGKILL two seconds later. A command that failed is stopped first, and then the others.
-- If a command's tracker is killed, so is its shell. Each of its other processes gets SIGTERM once its parent has ended, and all get SIGKILL two seconds after the first. If one is still there after five more, the run says so and exits. But after a signal, it ends within five seconds whatever is left.
-- Children that this program had from the start are spared. But a daemon that one of those leaves during the run can't be told from a command's, and is stopped too if a command ends by SIGKILL or can't be started.
-- If this program is killed, `--out`'s hidden temporary file stays.
-- `--out` can't be told from an input that comes through a pipe.
+- A command fails the run if a process of its own outlasts its shell by a second. Under `stty tostop`, so does one that writes a warning to the terminal.
+- At the first failure, or at SIGHUP, SIGINT, SIGQUIT, SIGTERM or SIGXCPU, the commands and their processes get SIGTERM, and SIGKILL two seconds later. A command that failed is stopped first, and then the others. After a signal, the run ends within five seconds, whatever is left.
+- If a command's tracker is killed, so is its shell. Each of its other processes gets SIGTERM once its parent has ended, and all get SIGKILL two seconds after the first. If one is still there after five more, the run says so and exits. Children that this program had from the start are spared.
 
 ### Messages
 - A message about a file's header, quotes or carriage returns names the file if there are several, and otherwise calls it "the input".
